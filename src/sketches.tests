@@ -1,4 +1,5 @@
 // Builds maps from rows of text, for the tests of several modules.
+import ./election { GoldVotes }
 import ./grid { Grid }
 import ./plan { Plan }
 
@@ -9,3 +10,8 @@ pub fn try_plan(rows: [Str]) -> Plan? {
 }
 
 pub fn plan_of(rows: [Str]) -> Plan { try_plan(rows) else panic("that isn't a legal plan") }
+
+// Each digit is a cell's votes for Gold.
+pub fn voters_of(rows: [Str]) -> List<GoldVotes> {
+  rows.join("").bytes.map(digit => GoldVotes(digit - '0'))
+}
