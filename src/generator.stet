@@ -1,0 +1,94 @@
+// Invents counties, and keeps the first that the solver wins in the level's number of trades.
+import random { Rng }
+import ./election { GoldVotes, voters_per_cell }
+import ./grid { Grid }
+import ./level { Level }
+import ./plan { Plan }
+import ./puzzle { Puzzle }
+import ./solver
+
+// How many trades are tried for each cell, to round off the first map's districts.
+const tidying_rounds = 8
+
+// How many trades may be spent on giving Gold the seats that it starts with.
+const max_setup_trades = 8
+
+// The same level and seed always give the same puzzle. Nothing limits the number of tries, so after
+// changing a level, test that suitable counties are still common.
+pub fn generate(level: Level, seed: Int) -> Puzzle {
+  var rng = random.stream(seed, level.number())
+  loop {
+    if try_county(level, edit rng) is some(found) { return found }
+  }
+}
+
+fn try_county(level: Level, edit rng: Rng) -> Puzzle? {
+  grid = Grid(level.width, level.height)
+  voters = settle_voters(level, grid, edit rng)
+
+  var start = tidy_plan(grid, level.districts, edit rng)
+  setup = try solver.solve(start, voters, :gold_seats(level.held), max_setup_trades)
+  for trade in setup {
+    start = start.after(trade) else panic("the solver's trades are legal")
+  }
+
+  solution = try solver.solve(start, voters, level.goal, level.par)
+  if solution.size < level.par { return none }
+  Puzzle.of(start, voters, level.goal, solution)
+}
+
+// Gold's voters live mostly around one or two towns.
+fn settle_voters(level: Level, grid: Grid, edit rng: Rng) -> List<GoldVotes> {
+  towns = List.filled_by(rng.between(1, 2), _ => Size(rng.below(grid.cell_count())))
+  (group_size, scatter) = (level.voting.group_size, level.voting.scatter)
+
+  // A group is voters of one cell who vote together. Those who feel nearest to town are for Gold.
+  var groups = List<(Size, F64)>()
+  for cell in 0..grid.cell_count() {
+    to_town = towns.map(town => distance(grid, cell, town)).min() else panic("there's a town")
+    for _ in 0..voters_per_cell / group_size {
+      groups.push((cell, to_town + scatter * rng.float()))
+    }
+  }
+
+  groups.sort_by(group => group.1)
+  var voters = List.filled(grid.cell_count(), GoldVotes(0))
+  for (cell, _) in groups[..level.gold / group_size] { voters[cell] += group_size }
+  voters
+}
+
+fn distance(grid: Grid, a: Size, b: Size) -> F64 {
+  across = grid.column_of(a) - grid.column_of(b)
+  down = grid.row_of(a) - grid.row_of(b)
+  F64(across * across + down * down).sqrt()
+}
+
+// Returns districts that look as if they were drawn in good faith, with short borders.
+fn tidy_plan(grid: Grid, district_count: Size, edit rng: Rng) -> Plan {
+  var current = winding_plan(grid, district_count)
+  for round in 0..tidying_rounds * grid.cell_count() {
+    trade = rng.choice(solver.border_trades(current)) else break
+    next = current.after(trade) else continue
+
+    // Early trades may lengthen the borders, or every county would begin with the same stripes.
+    is_early = round < tidying_rounds * grid.cell_count() / 4
+    if is_early or border_length(next) <= border_length(current) { current = next }
+  }
+
+  current
+}
+
+// Cuts a path that winds back and forth along the rows into equal lengths.
+fn winding_plan(grid: Grid, district_count: Size) -> Plan {
+  owners = List.filled_by(grid.cell_count(), cell => {
+    (column, row) = (grid.column_of(cell), grid.row_of(cell))
+    along = row * grid.width + if row % 2 == 0 { column } else { grid.width - 1 - column }
+    Size(along * district_count / grid.cell_count())
+  })
+
+  Plan.of(grid, owners, district_count) else panic("a level's districts divide its cells evenly")
+}
+
+fn border_length(districts: Plan) -> Int {
+  districts.grid.sides.count(side => districts.owners[side.first] != districts.owners[side.second])
+}
