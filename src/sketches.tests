@@ -1,7 +1,8 @@
 // Builds maps from rows of text, for the tests of several modules.
 import ./election { GoldVotes }
 import ./grid { Grid }
-import ./plan { Plan }
+import ./plan { Plan, Trade }
+import ./puzzle { Puzzle }
 
 // Each letter is a cell, in district A, B, C and so on.
 pub fn try_plan(rows: [Str]) -> Plan? {
@@ -14,4 +15,11 @@ pub fn plan_of(rows: [Str]) -> Plan { try_plan(rows) else panic("that isn't a le
 // Each digit is a cell's votes for Gold.
 pub fn voters_of(rows: [Str]) -> List<GoldVotes> {
   rows.join("").bytes.map(digit => GoldVotes(digit - '0'))
+}
+
+// Gold has one seat of three, and takes a second if cells 0 and 9 are traded.
+pub fn three_row_puzzle() -> Puzzle {
+  start = plan_of(["AAAAA", "BBBBB", "CCCCC"])
+  voters = voters_of(["33330", "33000", "00000"])
+  Puzzle.of(start, voters, :most_seats, [Trade { first: 0, second: 9 }]) else panic("it's winnable")
 }
