@@ -25,3 +25,9 @@ pub table ground(winner: Party?) -> Style {
   some(:purple) => Style { color: white, background: :numbered(54), bold: true }
   none          => Style { color: white, background: :numbered(242), bold: true }
 }
+
+pub table party(winner: Party?) -> Style {
+  some(:gold)   => Style { color: :numbered(178), bold: true }
+  some(:purple) => Style { color: :numbered(135), bold: true }
+  none          => strong
+}

@@ -1,0 +1,71 @@
+// The side panel, which recounts every race.
+import extra/term_ui as ui
+import extra/tui { Run }
+import ./election { Race, Seats, count_seats, county_vote }
+import ./game { Game }
+import ./goal { is_close }
+import ./map_view { district_name }
+import ./palette
+
+pub const width = 30
+
+const bar_width = 8
+
+pub fn show(played: Game) {
+  races = played.races()
+  ui.column(width: :fixed(width), () => {
+    ui.label(" Races   Gold–Purple", style: palette.faint)
+    for district, race in races {
+      pointer = if played.current.owners[played.cursor] == district { "»" } else { " " }
+      is_safe = played.puzzle.goal is :close_races and not is_close(race)
+      ui.styled_text(
+        [Run { text: "{pointer}{district_name(district)} ", style: palette.strong }]
+          + race_runs(race)
+          + [Run { text: if is_safe { " safe" } else { "" } }]
+      )
+    }
+
+    ui.label("")
+    ui.styled_text([Run { text: " Votes " }] + vote_runs(county_vote(races)))
+    ui.styled_text([Run { text: " Seats " }] + seat_runs(count_seats(races)))
+    ui.label(" Trades {played.history.size}, par {played.puzzle.solution.size}")
+    ui.label("")
+    ui.label(" ● Gold voter  ○ Purple voter", style: palette.faint)
+  })
+}
+
+fn race_runs(race: Race) -> List<Run> {
+  gold_part = rounded_share(race, bar_width)
+  [
+    Run { text: "█".repeat(gold_part), style: palette.party(:gold) },
+    Run { text: "▒".repeat(bar_width - gold_part), style: palette.party(:purple) },
+    Run { text: " {"{race.gold}".pad_start(2)}–{"{race.purple}".pad_end(2)} " },
+    Run { text: winner_name(race), style: palette.party(race.winner()) },
+  ]
+}
+
+pub fn winner_name(race: Race) -> Str { race.winner()?.title else "tied" }
+
+pub fn vote_runs(vote: Race) -> List<Run> {
+  percent = rounded_share(vote, 100)
+  [
+    Run { text: "Gold {percent}%", style: palette.party(:gold) },
+    Run { text: " Purple {100 - percent}%", style: palette.party(:purple) },
+  ]
+}
+
+pub fn seat_runs(seats: Seats) -> List<Run> {
+  [
+    Run { text: "Gold {seats.gold}", style: palette.party(:gold) },
+    Run { text: " Purple {seats.purple}", style: palette.party(:purple) },
+    Run {
+      text: if seats.tied > 0 { " Tied {seats.tied}" } else { "" },
+      style: palette.party(none),
+    },
+  ]
+}
+
+// Gold's share of the votes, out of `whole`.
+fn rounded_share(race: Race, whole: Int) -> Int {
+  (2 * whole * race.gold + race.total()) / (2 * race.total())
+}
