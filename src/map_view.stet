@@ -121,3 +121,31 @@ fn draw_name(edit frame: Frame, districts: Plan, district: Size, race: Race, sca
     gaps.min_by(((x, y)) => gaps.sum(gap => (gap.0 - x).abs() + 2 * (gap.1 - y).abs())) else return
   frame.put(column, row, district_name(district), palette.ground(race.winner()))
 }
+
+// Marks go on both sides of a cell's voters, so they need a wider tile than `smallest` has.
+pub table Mark | glyph: Str | style: Style {
+  held         | "#"        | palette.held
+  partner      | "+"        | palette.partner
+  stranded     | "X"        | palette.stranded
+}
+
+// Draws a cell's mark, and the cursor if it's there. A cell that has both shows one on each side.
+pub fn draw_mark(
+  edit frame: Frame,
+  shape: Grid,
+  cell: Size,
+  scale: Scale,
+  mark: Mark?,
+  has_cursor: Bool,
+) {
+  cursor = if has_cursor { ("»", palette.cursor) } else { none }
+  marked = mark.map(shown => (shown.glyph, shown.style))
+  (left_glyph, left_style) = (cursor else marked) else return
+  (right_glyph, right_style) = marked else ("«", palette.cursor)
+
+  (left, top) = corner(shape, cell, scale)
+  for row in top + 1..top + scale.down {
+    frame.put(left + 1, row, left_glyph, left_style)
+    frame.put(left + scale.across - 1, row, right_glyph, right_style)
+  }
+}

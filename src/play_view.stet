@@ -1,0 +1,110 @@
+// The screen on which trades are made, and its keys.
+import extra/term_ui as ui
+import extra/tui { Frame, Key }
+import ./election { Race }
+import ./game { Game }
+import ./map_view { Mark, district_name }
+import ./palette
+import ./panel
+
+const message_rows = 3
+
+table Direction | arrow: Key | letter: Char | across: Int | down: Int {
+  north         | :up        | 'w'          | 0           | -1
+  west          | :left      | 'a'          | -1          | 0
+  south         | :down      | 's'          | 0           | 1
+  east          | :right     | 'd'          | 1           | 0
+}
+
+pub fn show(edit played: Game) {
+  ui.row(height: :fill, gap: 1, () => {
+    ui.canvas((edit frame) => draw_map(edit frame, played))
+    panel.show(played)
+  })
+
+  ui.column(height: :fixed(message_rows), () => {
+    style = if played.outcome is :refused(_) { palette.warning } else { palette.plain }
+    ui.text(message(played), style: style)
+  })
+
+  ui.label("arrows move  space pick  u undo  r restart  n next map  q quit", style: palette.faint)
+
+  for direction in Direction.all {
+    if ui.is_pressed(direction.arrow) or ui.is_pressed(:char(direction.letter)) {
+      played.move_cursor(direction.across, direction.down)
+    }
+  }
+
+  if ui.is_pressed(:char(' ')) or ui.is_pressed(:enter) { played.pick() }
+  if ui.is_pressed(:escape) { played.put_down() }
+  if ui.is_pressed(:char('u')) { played.undo() }
+}
+
+fn draw_map(edit frame: Frame, played: Game) {
+  shape = played.current.grid
+  scale = map_view.fit(shape, frame.columns, frame.rows)
+  var map = map_view.draw(played.current, played.puzzle.voters, scale)
+  for cell, mark in marks(played) {
+    map_view.draw_mark(edit map, shape, cell, scale, mark, cell == played.cursor)
+  }
+
+  frame.put_frame((frame.columns - map.columns) / 2, (frame.rows - map.rows) / 2, map)
+}
+
+// Returns each cell's mark. Where a cell could have several, the later here matters more.
+fn marks(played: Game) -> List<Mark?> {
+  var found = List<Mark?>.filled(played.current.owners.size, none)
+  if played.held is some(held) {
+    for cell in played.current.partners(held) { found[cell] = :partner }
+    found[held] = :held
+  }
+
+  if played.outcome is :refused(stranded) {
+    for cell in stranded { found[cell] = :stranded }
+  }
+
+  found
+}
+
+fn message(played: Game) -> Text {
+  match played.outcome {
+    :refused(stranded) => {
+      cells = stranded.size.with_noun("cell", "cells")
+      "Refused: that would split a district, and strand the {cells} marked X. "
+        + "A district has to hold together side to side. Corners don't count."
+    }
+    :traded => "Traded. {results(played)}"
+    :undone => "That trade is undone."
+    :nothing_to_undo => "There's no trade to undo."
+    :nothing => instruction(played)
+  }
+}
+
+fn instruction(played: Game) -> Text {
+  held = played.held else return "Move to a cell on a border, and press Space to pick it up."
+  if played.preview() is some(races) {
+    return "Press Space to trade: {describe(played, races, held, played.cursor)}"
+  }
+
+  if played.current.partners(held).is_empty() {
+    return "No trade for this cell keeps every district whole. Press Esc to put it down."
+  }
+
+  "Move to a cell marked +, and press Space to trade. Esc puts this one down."
+}
+
+fn results(played: Game) -> Text {
+  trade = played.history.last() else panic("a trade was just made")
+  describe(played, played.races(), trade.second, trade.first)
+}
+
+// Says how the districts of two cells vote in `races`.
+fn describe(played: Game, races: [Race], first: Size, second: Size) -> Text {
+  parts = [first, second].map(cell => {
+    district = played.current.owners[cell]
+    race = races[district]
+    "{district_name(district)} {race.gold}–{race.purple} {panel.winner_name(race)}"
+  })
+
+  "{parts.join(", ")}."
+}
