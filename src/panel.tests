@@ -1,4 +1,3 @@
-import ./goal { Goal }
 import ./plan { Trade }
 import ./puzzle { Puzzle }
 import ./sketches { plan_of, three_row_puzzle, voters_of }
