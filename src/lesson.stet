@@ -29,3 +29,15 @@ pub fn goal_text(played: Game) -> Text {
     :gold_seats(count) => "Win Gold {count} of the {seats} seats."
   }
 }
+
+// Shown after a win.
+pub table takeaway(level: Level) -> Str {
+  :first_trade   => "Nobody changed a vote. Drawing lines to pick the winner is gerrymandering."
+  :pack          => "That's packing: a district won by a landslide wastes all its extra votes."
+  :fair_share    => "Seats don't follow votes by themselves. Even a fair result is drawn."
+  :crack         => "That's cracking: split a group finely enough, and it wins nowhere."
+  :dead_heat     => "A tie elects nobody, but it cost Purple a seat, and that was enough."
+  :no_safe_seats => "Every race is close, yet Gold has no seat. Competitive isn't proportional."
+  :one_in_three  => "Just over half the votes in just over half the seats is all that it takes."
+  :landslide     => "You packed and you cracked. Who do you think should draw the real lines?"
+}

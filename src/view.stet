@@ -6,6 +6,7 @@ import ./lesson
 import ./level { Level }
 import ./palette
 import ./play_view
+import ./win_view
 
 // The least that holds the largest map beside the panel.
 const min_columns = 80
@@ -26,7 +27,11 @@ pub fn show(edit state: App) {
 
 fn show_map(edit state: App) {
   header(state)
-  play_view.show(edit state.game)
+  if state.game.is_won() {
+    win_view.show(state.game, lesson.takeaway(state.level))
+  } else {
+    play_view.show(edit state.game)
+  }
 
   if ui.is_pressed(:char('r')) { state.game.restart() }
   if ui.is_pressed(:char('n')) { state.next_map() }

@@ -1,4 +1,5 @@
 // A Session runs the view with no terminal.
+import ./election { count_races, count_seats }
 
 fn render(edit session: ui.Session, edit state: App) -> Text {
   session.render((edit provider) => with ui.View = edit provider { show(edit state) }).text()
@@ -48,4 +49,45 @@ test "a screen of any size can be drawn" (columns: u8, rows: u8) {
   var state = App(:pack, 1), session = ui.Session.new((Int(columns), Int(rows)))
   session.send_keys(" d")
   _ = render(edit session, edit state)
+}
+
+// Moves the cursor to a cell and picks it.
+fn pick_by_keys(edit state: App, cell: Size) -> Text {
+  shape = state.game.current.grid
+  to_corner = "w".repeat(shape.height) + "a".repeat(shape.width)
+  to_cell = "s".repeat(shape.row_of(cell)) + "d".repeat(shape.column_of(cell))
+  type_keys(edit state, "{to_corner}{to_cell} ")
+}
+
+// Returns the voters that are drawn in these columns of the screen.
+fn dots_between(screen: Str, first: Int, end: Int) -> List<Char> {
+  screen.lines().flat_map(line => {
+    line.pad_end(min_columns).char_list()[first..end].filter(char => char is '●' | '○')
+  })
+}
+
+test "every map can be won by keys, and then shows the same voters with different winners" {
+  set_time_limit(120s)
+  level = each(Level.all)
+  var state = App(level, 1), screen = ""
+  made = state.game.puzzle
+  for trade in made.solution {
+    expect not pick_by_keys(edit state, trade.first).contains("You won")
+    screen = pick_by_keys(edit state, trade.second)
+  }
+
+  before = count_seats(count_races(made.start, made.voters))
+  after = count_seats(state.game.races())
+  expect before != after
+  expect screen.contains("First map: Gold {before.gold} Purple {before.purple}")
+  expect screen.contains("Final map: Gold {after.gold} Purple {after.purple}")
+  expect screen.contains("You won in {level.par} trade") and not screen.contains("…")
+
+  left = dots_between(screen, 0, min_columns / 2)
+  expect left.size == 3 * made.voters.size
+  expect left == dots_between(screen, min_columns / 2, min_columns)
+
+  // A key too many doesn't lose the comparison.
+  expect type_keys(edit state, " \ru") == screen
+  expect type_keys(edit state, "r").contains("Trades 0")
 }
