@@ -7,9 +7,6 @@ import ./plan { Plan }
 import ./puzzle { Puzzle }
 import ./solver
 
-// How many trades are tried for each cell, to round off the first map's districts.
-const tidying_rounds = 8
-
 // How many trades may be spent on giving Gold the seats that it starts with.
 const max_setup_trades = 8
 
@@ -66,16 +63,26 @@ fn distance(grid: Grid, a: Size, b: Size) -> F64 {
 // Returns districts that look as if they were drawn in good faith, with short borders.
 fn tidy_plan(grid: Grid, district_count: Size, edit rng: Rng) -> Plan {
   var current = winding_plan(grid, district_count)
-  for round in 0..tidying_rounds * grid.cell_count() {
-    trade = rng.choice(solver.border_trades(current)) else break
-    next = current.after(trade) else continue
 
-    // Early trades may lengthen the borders, or every county would begin with the same stripes.
-    is_early = round < tidying_rounds * grid.cell_count() / 4
-    if is_early or border_length(next) <= border_length(current) { current = next }
+  // The first trades may lengthen the borders, or every county would begin with the same stripes.
+  for _ in 0..grid.cell_count() { trade_at_random(edit current, grid.sides.size, edit rng) }
+  for _ in 0..grid.cell_count() {
+    trade_at_random(edit current, border_length(current), edit rng)
   }
 
   current
+}
+
+// Makes one legal trade, if there's any that keeps the borders within `max_length`.
+fn trade_at_random(edit districts: Plan, max_length: Int, edit rng: Rng) {
+  var trades = solver.border_trades(districts)
+  rng.shuffle(edit trades)
+  for trade in trades {
+    if districts.after(trade) is some(next) and border_length(next) <= max_length {
+      districts = next
+      return
+    }
+  }
 }
 
 // Cuts a path that winds back and forth along the rows into equal lengths.
