@@ -1,6 +1,6 @@
 // The screen on which trades are made, and its keys.
 import extra/term_ui as ui
-import extra/tui { Frame, Key }
+import extra/tui { Frame }
 import ./election { Race }
 import ./game { Game }
 import ./map_view { Mark, district_name }
@@ -8,13 +8,6 @@ import ./palette
 import ./panel
 
 const message_rows = 3
-
-table Direction | arrow: Key | letter: Char | across: Int | down: Int {
-  north         | :up        | 'w'          | 0           | -1
-  west          | :left      | 'a'          | -1          | 0
-  south         | :down      | 's'          | 0           | 1
-  east          | :right     | 'd'          | 1           | 0
-}
 
 pub fn show(edit played: Game) {
   ui.row(height: :fill, gap: 1, () => {
@@ -29,12 +22,10 @@ pub fn show(edit played: Game) {
 
   ui.label("arrows move  space pick  u undo  r restart  n next map  q quit", style: palette.faint)
 
-  for direction in Direction.all {
-    if ui.is_pressed(direction.arrow) or ui.is_pressed(:char(direction.letter)) {
-      played.move_cursor(direction.across, direction.down)
-    }
-  }
-
+  if ui.is_pressed(:left) { played.move_cursor(-1, 0) }
+  if ui.is_pressed(:right) { played.move_cursor(1, 0) }
+  if ui.is_pressed(:up) { played.move_cursor(0, -1) }
+  if ui.is_pressed(:down) { played.move_cursor(0, 1) }
   if ui.is_pressed(:char(' ')) or ui.is_pressed(:enter) { played.pick() }
   if ui.is_pressed(:escape) { played.put_down() }
   if ui.is_pressed(:char('u')) { played.undo() }

@@ -1,4 +1,4 @@
-// Builds maps from rows of text, for the tests of several modules.
+// Builds maps and keys from text, for the tests of several modules.
 import ./election { GoldVotes }
 import ./grid { Grid }
 import ./plan { Plan, Trade }
@@ -22,4 +22,9 @@ pub fn three_row_puzzle() -> Puzzle {
   start = plan_of(["AAAAA", "BBBBB", "CCCCC"])
   voters = voters_of(["33330", "33000", "00000"])
   Puzzle.of(start, voters, :most_seats, [Trade { first: 0, second: 9 }]) else panic("it's winnable")
+}
+
+// Turns each of ^, v, < and > into what the terminal sends for that arrow.
+pub fn with_arrows(keys: Str) -> Text {
+  keys.replace("^", "\x1b[A").replace("v", "\x1b[B").replace(">", "\x1b[C").replace("<", "\x1b[D")
 }

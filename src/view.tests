@@ -1,5 +1,6 @@
 // A Session runs the view with no terminal.
 import ./election { count_races, count_seats }
+import ./sketches { with_arrows }
 
 fn render(edit session: ui.Session, edit state: App) -> Text {
   session.render((edit provider) => with ui.View = edit provider { show(edit state) }).text()
@@ -9,7 +10,7 @@ fn render(edit session: ui.Session, edit state: App) -> Text {
 fn type_keys(edit state: App, keys: Str) -> Text {
   var session = ui.Session.new((min_columns, min_rows))
   _ = render(edit session, edit state)
-  session.send_keys(keys)
+  session.send_keys(with_arrows(keys))
   render(edit session, edit state)
 }
 
@@ -40,22 +41,22 @@ test "every map fits the smallest terminal, with all of its voters and races" {
 
 test "a terminal that's too small says so, and takes no key but q" {
   var state = App(:first_trade, 1), session = ui.Session.new((79, 24))
-  session.send_keys("d nq")
+  session.send_keys(with_arrows("> nq"))
   expect render(edit session, edit state).contains("Enlarge the terminal")
   expect state == App(:first_trade, 1) and session.has_quit()
 }
 
 test "a screen of any size can be drawn" (columns: u8, rows: u8) {
   var state = App(:pack, 1), session = ui.Session.new((Int(columns), Int(rows)))
-  session.send_keys(" d")
+  session.send_keys(with_arrows(" >"))
   _ = render(edit session, edit state)
 }
 
 // Moves the cursor to a cell and picks it.
 fn pick_by_keys(edit state: App, cell: Size) -> Text {
   shape = state.game.current.grid
-  to_corner = "w".repeat(shape.height) + "a".repeat(shape.width)
-  to_cell = "s".repeat(shape.row_of(cell)) + "d".repeat(shape.column_of(cell))
+  to_corner = "^".repeat(shape.height) + "<".repeat(shape.width)
+  to_cell = "v".repeat(shape.row_of(cell)) + ">".repeat(shape.column_of(cell))
   type_keys(edit state, "{to_corner}{to_cell} ")
 }
 
