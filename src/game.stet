@@ -2,6 +2,7 @@
 import ./election { Race, count_races }
 import ./plan { Plan, Trade }
 import ./puzzle { Puzzle }
+import ./solver
 
 // What came of the player's last action.
 pub type Outcome = nothing | traded | refused(stranded: List<Size>) | undone | nothing_to_undo
@@ -14,6 +15,10 @@ pub type Game {
   pub readonly cursor: Size = 0,
   pub readonly held: Size? = none,
   pub readonly outcome: Outcome = :nothing,
+  // Trades that win from the current plan. It's kept up to date so that there's always a hint, even
+  // where the solver finds nothing.
+  pub readonly route: List<Trade>,
+  pub readonly hint: Trade? = none,
 }
   claim @current.grid == @puzzle.start.grid
   claim @current.district_count == @puzzle.start.district_count
@@ -21,7 +26,9 @@ pub type Game {
   // Playing never changes the voters, the goal or the first map.
   claim every method { @puzzle == old @puzzle }
 
-pub fn Game.new(take puzzle: Puzzle) -> Game { Game { current: puzzle.start, puzzle } }
+pub fn Game.new(take puzzle: Puzzle) -> Game {
+  Game { current: puzzle.start, route: puzzle.solution, puzzle }
+}
 
 pub fn Game.races(self) -> List<Race> { count_races(@current, @puzzle.voters) }
 
@@ -54,6 +61,7 @@ pub fn Game.pick(edit self) {
   }
 
   @history.push(trade)
+  @update_route(trade)
   @held = none
   @outcome = :traded
 }
@@ -71,6 +79,7 @@ pub fn Game.undo(edit self) {
   }
 
   @current = @current.after(trade) else panic("a trade is its own inverse")
+  @update_route(trade)
   @outcome = :undone
 }
 
@@ -80,4 +89,27 @@ pub fn Game.restart(edit self) { self = Game(@puzzle) }
 pub fn Game.preview(self) -> List<Race>? {
   next = try @current.after(Trade { first: try @held, second: @cursor })
   count_races(next, @puzzle.voters)
+}
+
+// Shows the next trade of the shortest known way to win. That way never grows while the player
+// follows it, so hints can't lead in a circle.
+pub fn Game.ask_for_hint(edit self) {
+  if @is_won() { return }
+  if solver.solve(@current, @puzzle.voters, @puzzle.goal, @route.size - 1) is some(shorter) {
+    @route = shorter
+  }
+
+  @put_down()
+  @hint = @route[0]
+}
+
+// After a trade that leaves the route, the same trade leads back to it.
+fn Game.update_route(edit self, made: Trade) {
+  @hint = none
+  mirrored = Trade { first: made.second, second: made.first }
+  if @route.first() == made or @route.first() == mirrored {
+    _ = @route.remove(0)
+  } else {
+    @route.insert(0, made)
+  }
 }

@@ -1,3 +1,5 @@
+import ./generator
+import ./level { Level }
 import ./sketches { plan_of, three_row_puzzle }
 
 fn Game.pick_at(edit self, cell: Size) {
@@ -60,4 +62,60 @@ test "the preview is the count that the trade would give" {
   expect played.preview() is none
   played.move_cursor(4, 1)
   expect played.preview() == after_picking([0, 9]).races()
+}
+
+test "a hint stays while the cursor moves, and goes after a trade" {
+  var played = after_picking([2])
+  played.ask_for_hint()
+  played.move_cursor(1, 0)
+  expect played.hint == Trade { first: 0, second: 9 } and played.held is none
+  played.pick_at(4)
+  played.pick_at(5)
+  expect played.hint is none
+}
+
+type Step = trade(u8) | pick(u8) | undo | hint
+
+fn Game.take_step(edit self, step: Step) {
+  match step {
+    :trade(choice) => {
+      legal = solver.border_trades(@current).filter(trade => @current.after(trade) is not none)
+      @put_down()
+      @pick_at(legal[choice % legal.size].first)
+      @pick_at(legal[choice % legal.size].second)
+    }
+    :pick(cell) => @pick_at(cell % @current.owners.size)
+    :undo => @undo()
+    :hint => @ask_for_hint()
+  }
+}
+
+fn expect_hints_to_win(edit played: Game) {
+  for _ in 0..played.route.size {
+    played.ask_for_hint()
+    hint = played.hint else break
+    played.pick_at(hint.second)
+    played.pick_at(hint.first)
+  }
+
+  expect played.is_won()
+}
+
+test "after any play, the hints win, and undoing everything gives the first map" (
+  seed: u8,
+  steps: List<Step>,
+) {
+  var played = Game(generator.generate(:pack, Int(seed)))
+  for step in steps { played.take_step(step) }
+  expect_hints_to_win(edit played)
+
+  while not played.history.is_empty() { played.undo() }
+  expect played.current == played.puzzle.start
+}
+
+test "the hints win every level after a long wander" {
+  set_time_limit(120s)
+  var played = Game(generator.generate(each(Level.all), 3))
+  for turn in 0..60 { played.take_step(:trade(u8(turn * 37 % 256))) }
+  expect_hints_to_win(edit played)
 }

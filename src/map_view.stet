@@ -126,6 +126,7 @@ fn draw_name(edit frame: Frame, districts: Plan, district: Size, race: Race, sca
 pub table Mark | glyph: Str | style: Style {
   held         | "#"        | palette.held
   partner      | "+"        | palette.partner
+  hinted       | "?"        | palette.hinted
   stranded     | "X"        | palette.stranded
 }
 

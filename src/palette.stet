@@ -35,5 +35,6 @@ pub table party(winner: Party?) -> Style {
 pub const cursor = Style { color: black, background: :numbered(51), bold: true }
 pub const held = Style { color: white, background: :numbered(27), bold: true }
 pub const partner = Style { color: black, background: :numbered(46), bold: true }
+pub const hinted = Style { color: black, background: white, bold: true }
 pub const stranded = Style { color: white, background: :numbered(196), bold: true }
 pub const warning = Style { color: :red, bold: true }

@@ -20,7 +20,10 @@ pub fn show(edit played: Game) {
     ui.text(message(played), style: style)
   })
 
-  ui.label("arrows move  space pick  u undo  r restart  n next map  q quit", style: palette.faint)
+  ui.label(
+    "arrows move  space pick  u undo  h hint  r restart  n next map  q quit",
+    style: palette.faint,
+  )
 
   if ui.is_pressed(:left) { played.move_cursor(-1, 0) }
   if ui.is_pressed(:right) { played.move_cursor(1, 0) }
@@ -29,6 +32,7 @@ pub fn show(edit played: Game) {
   if ui.is_pressed(:char(' ')) or ui.is_pressed(:enter) { played.pick() }
   if ui.is_pressed(:escape) { played.put_down() }
   if ui.is_pressed(:char('u')) { played.undo() }
+  if ui.is_pressed(:char('h')) { played.ask_for_hint() }
 }
 
 fn draw_map(edit frame: Frame, played: Game) {
@@ -47,8 +51,10 @@ fn marks(played: Game) -> List<Mark?> {
   var found = List<Mark?>.filled(played.current.owners.size, none)
   if played.held is some(held) {
     for cell in played.current.partners(held) { found[cell] = :partner }
-    found[held] = :held
   }
+
+  if played.hint is some(hint) { (found[hint.first], found[hint.second]) = (:hinted, :hinted) }
+  if played.held is some(held) { found[held] = :held }
 
   if played.outcome is :refused(stranded) {
     for cell in stranded { found[cell] = :stranded }
@@ -72,11 +78,16 @@ fn message(played: Game) -> Text {
 }
 
 fn instruction(played: Game) -> Text {
-  held = played.held else return "Move to a cell on a border, and press Space to pick it up."
-  if played.preview() is some(races) {
+  if played.held is some(held) and played.preview() is some(races) {
     return "Press Space to trade: {describe(played, races, held, played.cursor)}"
   }
 
+  if played.hint is not none {
+    left = played.route.size.with_noun("trade", "trades")
+    return "Hint: trade the cells marked ? for each other.\nYou can win in {left}."
+  }
+
+  held = played.held else return "Move to a cell on a border, and press Space to pick it up."
   if played.current.partners(held).is_empty() {
     return "No trade for this cell keeps every district whole. Press Esc to put it down."
   }

@@ -34,3 +34,10 @@ test "a split is refused, with the stranded cells marked until the cursor moves"
 test "a stranded cell is marked even under the cursor" {
   expect screen_after(" v ").contains("┃X●●●X") and screen_after(" v ").contains("┃»●●●X")
 }
+
+test "a hint marks two cells, and says how far the win is" {
+  screen = screen_after("vh")
+  expect screen.contains("┃?●●●?") and screen.contains("?○○○?┃")
+  expect screen.contains("You can win in 1 trade.")
+  expect screen_after("h v").contains("┃#●●●#") and screen_after("h v").contains("?○○○?┃")
+}
