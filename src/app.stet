@@ -5,7 +5,12 @@ import ./generator
 import ./level { Level }
 
 // Each seed has its own county for every level, so a class that shares one gets the same maps.
-pub type App { pub readonly level: Level, pub readonly seed: u32, pub game: Game }
+pub type App {
+  pub readonly level: Level,
+  pub readonly seed: u32,
+  pub game: Game,
+  pub shows_help: Bool = false,
+}
 
 const name_starts = ["Ash", "Bram", "Cold", "Elder", "Fern", "Har", "Mill", "Oak", "Stone", "Wren"]
 const name_ends = ["brook", "bury", "dale", "field", "ford", "haven", "mont", "ridge", "wick"]

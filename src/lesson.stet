@@ -30,6 +30,18 @@ pub fn goal_text(played: Game) -> Text {
   }
 }
 
+// Shown during play.
+pub table advice(level: Level) -> Str {
+  :first_trade   => "One trade is enough. Which Gold cell isn't helping to win a seat?"
+  :pack          => "Three cells of five win a seat. Crowd Purple into the districts you give up."
+  :fair_share    => "Gold has two votes in five, and no seat. Count the dots, since cells are mixed."
+  :crack         => "Now you work for Purple. Spread Gold's voters too thin to win anywhere."
+  :dead_heat     => "Gold hasn't the votes to win four seats. But a tie goes to neither party."
+  :no_safe_seats => "In a safe seat, the result is known in advance. Even the districts out."
+  :one_in_three  => "Gold has a third of the vote. Choose four districts, and win each narrowly."
+  :landslide     => "Gold has five votes to spare. Give up two districts, and waste next to nothing."
+}
+
 // Shown after a win.
 pub table takeaway(level: Level) -> Str {
   :first_trade   => "Nobody changed a vote. Drawing lines to pick the winner is gerrymandering."

@@ -45,6 +45,7 @@ fn main() -> u8 {
     else return cli.report(cli.invalid("districts", "--map has to be from 1 to {Level.all.size}"))
 
   var app = App(first_level, options.seed else u32(Random.below(picked_seeds)))
+  app.shows_help = true
   ending = run_on_screen(edit app) catch e {
     return io.report(1, "districts: can't use the terminal: {e}")
   }

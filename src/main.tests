@@ -40,7 +40,8 @@ test "it says so if there's no terminal" {
 test "the command line chooses the map and the seed" {
   run_as_written()
   Env.arguments = ["--map", "2", "--seed", "77"]
-  Stdin.after(1s, "q")
+  Stdin.after(1s, " ")
+  Stdin.after(2s, "q")
   expect main() == 0 and Stdout.out.contains("Map 2 of 8") and Stdout.out.contains("seed 77")
 }
 

@@ -38,3 +38,4 @@ pub const partner = Style { color: black, background: :numbered(46), bold: true 
 pub const hinted = Style { color: black, background: white, bold: true }
 pub const stranded = Style { color: white, background: :numbered(196), bold: true }
 pub const warning = Style { color: :red, bold: true }
+pub const advice = Style { color: :cyan }

@@ -7,21 +7,22 @@ import ./map_view { Mark, district_name }
 import ./palette
 import ./panel
 
-const message_rows = 3
+const message_rows = 2
 
-pub fn show(edit played: Game) {
+pub fn show(edit played: Game, advice: Str) {
   ui.row(height: :fill, gap: 1, () => {
     ui.canvas((edit frame) => draw_map(edit frame, played))
     panel.show(played)
   })
 
+  ui.label(advice, style: palette.advice)
   ui.column(height: :fixed(message_rows), () => {
     style = if played.outcome is :refused(_) { palette.warning } else { palette.plain }
     ui.text(message(played), style: style)
   })
 
   ui.label(
-    "arrows move  space pick  u undo  h hint  r restart  n next map  q quit",
+    "arrows move  space pick  u undo  h hint  r restart  n next  ? help  q quit",
     style: palette.faint,
   )
 

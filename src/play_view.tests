@@ -3,7 +3,7 @@ import ./sketches { three_row_puzzle, with_arrows }
 fn screen_after(keys: Str) -> Text {
   var played = Game(three_row_puzzle()), session = ui.Session.new((64, 14))
   session.send_keys(with_arrows(keys))
-  session.render((edit provider) => with ui.View = edit provider { show(edit played) }).text()
+  session.render((edit provider) => with ui.View = edit provider { show(edit played, "") }).text()
 }
 
 test "the arrows move the cursor" {

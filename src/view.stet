@@ -1,7 +1,8 @@
 // The frame around every screen, and the keys that work on all of them.
 import extra/term_ui as ui
-import extra/tui { Run }
+import extra/tui { Key, Run }
 import ./app { App }
+import ./help_view
 import ./lesson
 import ./level { Level }
 import ./palette
@@ -12,17 +13,28 @@ import ./win_view
 const min_columns = 80
 const min_rows = 22
 
+const help_closers: List<Key> = [:char(' '), :enter, :escape, :char('?')]
+
 // This runs again after every key, so change the state only inside a handler.
 pub fn show(edit state: App) {
   ui.with_size((columns, rows) => {
-    if columns >= min_columns and rows >= min_rows {
-      show_map(edit state)
-    } else {
+    if columns < min_columns or rows < min_rows {
       ui.text("Enlarge the terminal to {min_columns} by {min_rows}, or press q to quit.")
+    } else if state.shows_help {
+      show_help(edit state)
+    } else {
+      show_map(edit state)
     }
   })
 
   if ui.is_pressed(:char('q')) { ui.quit() }
+}
+
+fn show_help(edit state: App) {
+  help_view.show()
+  for key in help_closers {
+    if ui.is_pressed(key) { state.shows_help = false }
+  }
 }
 
 fn show_map(edit state: App) {
@@ -30,13 +42,14 @@ fn show_map(edit state: App) {
   if state.game.is_won() {
     win_view.show(state.game, lesson.takeaway(state.level))
   } else {
-    play_view.show(edit state.game)
+    play_view.show(edit state.game, lesson.advice(state.level))
   }
 
   if ui.is_pressed(:char('r')) { state.game.restart() }
   if ui.is_pressed(:char('n')) { state.next_map() }
   if ui.is_pressed(:char('p')) { state.previous_map() }
   if ui.is_pressed(:char('c')) { state.another_county() }
+  if ui.is_pressed(:char('?')) { state.shows_help = true }
 }
 
 fn header(state: App) {

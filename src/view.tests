@@ -92,3 +92,20 @@ test "every map can be won by keys, and then shows the same voters with differen
   expect type_keys(edit state, " \ru") == screen
   expect type_keys(edit state, "r").contains("Trades 0")
 }
+
+test "the help fits the screen, and leaves the game as it was" {
+  expect screen_after("?").contains("Press Space to play.") and not screen_after("?").contains("…")
+  expect screen_after("> ?vn ") == screen_after("> ")
+}
+
+test "no keys at all can spoil the screen" (choices: List<u8>) {
+  var state = App(:first_trade, 1), session = ui.Session.new((min_columns, min_rows))
+  _ = render(edit session, edit state)
+  for choice in choices {
+    events = session.active_events()
+    session.send_event(events[choice % events.size])
+    screen = render(edit session, edit state)
+    expect not screen.contains("…")
+    expect screen.contains("You won") == (state.game.is_won() and not state.shows_help)
+  }
+}

@@ -1,6 +1,6 @@
 // Types into the built program, PROGRAM, on a terminal of its own, and checks what it draws.
 //
-// Keep this to starting, a key or two and quitting. Test whole screens with a ui.Session.
+// Whole screens and whole games are tested in src/view.tests.
 import exec
 import net
 import settings
@@ -28,9 +28,16 @@ fn main() {
   :started(child) = exec.start(program, options) else panic("it didn't start")
   terminal = Exec.stream(child, :input) else panic("it has no terminal")
   var screen = tui.Pane.new(80, 24, 0)
+  wait_for(terminal, edit screen, "Press Space to play")
+  terminal.add(" ".bytes)
   wait_for(terminal, edit screen, "Map 1 of 8")
-  terminal.add("n".bytes)
-  wait_for(terminal, edit screen, "Map 2 of 8")
+
+  // The last map is the largest, and a hint there is the longest search.
+  terminal.add("nnnnnnnh".bytes)
+  wait_for(terminal, edit screen, "Map 8 of 8")
+  wait_for(terminal, edit screen, "You can win in 9 trades")
+  terminal.add("\x1b[B ".bytes)
+  wait_for(terminal, edit screen, "#")
   terminal.add("q".bytes)
 
   // Read to the end, since it can't end while the terminal's buffer is full.

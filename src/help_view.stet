@@ -1,0 +1,30 @@
+// The rules and the keys. It's the first screen, and ? brings it back.
+import extra/term_ui as ui
+import ./election { voters_per_cell }
+import ./palette
+
+const story = [
+  "Gold has fewer voters than Purple, but you draw the lines.",
+  "Every cell holds {voters_per_cell} voters: ● for Gold and ○ for Purple. Heavy lines divide the "
+    + "cells into equal districts, each of which elects one seat. The party with more votes in a "
+    + "district wins it, and a tied district goes to neither.",
+  "Trade a cell of one district for a cell of its neighbor, anywhere along their border. Each "
+    + "district has to stay in one piece, and touching at a corner doesn't count.",
+]
+
+const keys = [
+  "arrows  move the cursor                  r  restart this map",
+  "Space   pick up a cell, or trade for it  n  next map",
+  "Esc     put the cell down                p  previous map",
+  "u       undo a trade                     c  another county for this map",
+  "h       hint                             q  quit",
+]
+
+pub fn show() {
+  ui.column(gap: 1, padding: (2, 1), () => {
+    ui.label("Draw the Districts", style: palette.party(:gold))
+    for paragraph in story { ui.text(paragraph, width: :fixed(76)) }
+    ui.text(keys.join("\n"))
+    ui.label("Press Space to play.", style: palette.strong)
+  })
+}
