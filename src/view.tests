@@ -109,3 +109,22 @@ test "no keys at all can spoil the screen" (choices: List<u8>) {
     expect screen.contains("You won") == (state.game.is_won() and not state.shows_help)
   }
 }
+
+test "the terminal can be resized during play and after a win" (
+  sizes: List<(u8, u8)>,
+  is_won: Bool,
+) {
+  var state = App(:first_trade, 1), session = ui.Session.new((min_columns, min_rows))
+  trade = state.game.puzzle.solution[0]
+  _ = pick_by_keys(edit state, trade.first)
+  if is_won { _ = pick_by_keys(edit state, trade.second) }
+
+  first_screen = render(edit session, edit state)
+  for (columns, rows) in sizes {
+    session.resize((Int(columns), Int(rows)))
+    expect render(edit session, edit state).contains("Goal:") == (columns >= 80 and rows >= 22)
+  }
+
+  session.resize((min_columns, min_rows))
+  expect render(edit session, edit state) == first_screen
+}
