@@ -1,6 +1,6 @@
 // One puzzle being played. This module knows nothing about the screen.
 import ./election { Race, count_races }
-import ./plan { Plan, Trade }
+import ./plan { Plan, Trade, is_legal, swapped }
 import ./puzzle { Puzzle }
 import ./solver
 
@@ -43,6 +43,15 @@ pub fn Game.move_cursor(edit self, across: Int, down: Int) {
 
 // Picks up the cell under the cursor, or trades it for the one that's held.
 pub fn Game.pick(edit self) {
+  // Until the game is won, a legal trade is always made. No other pick moves a border.
+  claim if old @held is some(first)
+      and not (old self).is_won()
+      and is_legal(@current.grid, old @current.owners, Trade { first, second: @cursor }) {
+    @current.owners == swapped(old @current.owners, Trade { first, second: @cursor })
+  } else {
+    @current == old @current
+  }
+
   if @is_won() { return }
   @outcome = :nothing
   first = @held else {

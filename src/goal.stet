@@ -24,6 +24,19 @@ pub fn Goal.is_met(self, races: [Race]) -> Bool {
     result == (gold_wins(races) == count and purple_wins(races) == races.size - count)
   }
 
+  claim if self is :close_races {
+    result == every race in races {
+      2 * race.gold <= 3 * race.purple and 2 * race.purple <= 3 * race.gold
+    }
+  }
+
+  claim if self is :fair_share {
+    result
+      == (gold_wins(races) + purple_wins(races) == races.size
+        and gold_wins(races) * races.sum(race => race.purple)
+          == purple_wins(races) * races.sum(race => race.gold))
+  }
+
   seats = count_seats(races)
   match self {
     :most_seats => seats.gold > seats.purple
