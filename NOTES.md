@@ -16,3 +16,17 @@
 4. A seat goes to the party with more votes in that district, and a tied district goes to neither.
 5. I win exactly when the count meets the goal.
 6. The voters never change: my first and final maps differ only in their borders.
+
+## Other rules
+- When a trade would split a district, its largest piece counts as the district, and the other
+  pieces are stranded. Between equal pieces, the one that starts first in reading order stays.
+- After a refusal the cell is still held, and the stranded marks stay until the cursor moves or the
+  player does something else. Picking another cell of the same district holds that one instead.
+- Gold has at most 42% of the vote, apart from 44% on the map that asks for close races.
+- A race is close if neither party has over 60% of it. A fair share has to be exact, with no ties.
+- Par is the number of trades that the solver needed, so a player may be able to beat it.
+- A won map takes no more trades or undos until it's restarted.
+- Any map can be skipped. Leaving or restarting one drops its trades without asking, and nothing is
+  saved between runs.
+- Asking for another county, or going past the last map, adds one to the seed.
+- A terminal that's too small shows only a request to enlarge it, and the game waits as it was.
