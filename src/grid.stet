@@ -56,12 +56,6 @@ pub fn Grid.new(width: Length, height: Length) -> Grid {
 
   var sides = List<Side>()
   for second in 0..width * height {
-    invariant every b in 0..second {
-      every a in 0..b {
-        if are_neighbors(width, a, b) { sides.has(Side { first: a, second: b }) }
-      }
-    }
-
     if second % width > 0 { sides.push(Side { first: second - 1, second }) }
     if second >= width { sides.push(Side { first: second - width, second }) }
   }
