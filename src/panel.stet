@@ -35,13 +35,19 @@ pub fn show(played: Game) {
 }
 
 fn race_runs(race: Race) -> List<Run> {
-  gold_part = rounded_share(race, bar_width)
+  gold_part = gold_bar_width(race)
   [
     Run { text: "█".repeat(gold_part), style: palette.party(:gold) },
     Run { text: "▒".repeat(bar_width - gold_part), style: palette.party(:purple) },
     Run { text: " {"{race.gold}".pad_start(2)}–{"{race.purple}".pad_end(2)} " },
     Run { text: winner_name(race), style: palette.party(race.winner()) },
   ]
+}
+
+// Only a tie splits the bar evenly, however close the race is.
+fn gold_bar_width(race: Race) -> Int {
+  rounded = rounded_share(race, bar_width)
+  if 2 * rounded == bar_width { rounded + (race.gold - race.purple).sign() } else { rounded }
 }
 
 pub fn winner_name(race: Race) -> Str { race.winner()?.title else "tied" }

@@ -35,3 +35,9 @@ test "it names ties, and safe seats when the goal is to have none" {
   expect text.contains("6–0  Gold safe\n") and text.contains("0–6  Purple safe\n")
   expect text.contains("3–3  tied\n") and text.contains("Seats Gold 1 Purple 1 Tied 1")
 }
+
+test "a close race doesn't look like a tie" {
+  expect gold_bar_width(Race { gold: 10, purple: 11 }) == 3
+  expect gold_bar_width(Race { gold: 11, purple: 10 }) == 5
+  expect gold_bar_width(Race { gold: 9, purple: 9 }) == 4
+}
