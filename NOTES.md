@@ -16,6 +16,8 @@
 4. A seat goes to the party with more votes in that district, and a tied district goes to neither.
 5. I win exactly when the count meets the goal.
 6. The voters never change: my first and final maps differ only in their borders.
+7. A seed gives the same counties to everyone, and in every release, so that a lesson that a teacher
+   has prepared on it still works.
 
 ## Other rules
 - When a trade would split a district, its largest piece counts as the district, and the other

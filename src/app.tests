@@ -1,3 +1,5 @@
+import ./sketches { sketch_of }
+
 test "the maps run in order, and then begin again with new counties" {
   var state = App(:first_trade, 5)
   state.previous_map()
@@ -18,4 +20,21 @@ test "going back gives the same county, and asking for another doesn't" {
   expect state.game.puzzle == first
   state.another_county()
   expect state.game.puzzle != first and state.level == :first_trade
+}
+
+fn county_text(level: Level, seed: u32) -> Text {
+  state = App(level, seed)
+  made = state.game.puzzle
+  heading = "Map {level.number()}, seed {seed}: {state.county_name()}, par {made.solution.size}"
+  "{heading}\n{sketch_of(made.start, made.voters)}\n\n"
+}
+
+// Teachers prepare lessons on a seed, so these have to stay the same from release to release. They
+// depend on the levels, the generator and the solver. If this fails, mend those and not the file.
+const known_counties: [u8] = embed "golden/counties.txt"
+
+test "a seed gives the counties that it always has" {
+  set_time_limit(120s)
+  drawn = county_text(each(Level.all), each(0, 42, 99_999, u32.max_value()))
+  expect known_counties.contains(drawn)
 }

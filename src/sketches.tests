@@ -28,3 +28,16 @@ pub fn three_row_puzzle() -> Puzzle {
 pub fn with_arrows(keys: Str) -> Text {
   keys.replace("^", "\x1b[A").replace("v", "\x1b[B").replace(">", "\x1b[C").replace("<", "\x1b[D")
 }
+
+// Writes each row of a map as `plan_of` reads it, and then as `voters_of` does.
+pub fn sketch_of(districts: Plan, voters: [GoldVotes]) -> Text {
+  letters = districts.owners.map(owner => "{Char(u8('A' + owner))}")
+  digits = voters.map(gold => "{gold}")
+  width = districts.grid.width
+  rows = List.filled_by(districts.grid.height, row => {
+    (first, end) = (row * width, (row + 1) * width)
+    "{letters[first..end].join("")} {digits[first..end].join("")}"
+  })
+
+  rows.join("\n")
+}
