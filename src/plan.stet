@@ -77,6 +77,10 @@ pub fn Plan.trade(edit self, trade: Trade) {
 
 // Returns the cells that `cell` can legally be traded for.
 pub fn Plan.partners(self, cell: Size) -> List<Size> {
+  claim every other: Size {
+    result.has(other) == is_legal(@grid, @owners, Trade { first: cell, second: other })
+  }
+
   var partners = List<Size>()
   for other in 0..@owners.size {
     if @after(Trade { first: cell, second: other }) is not none { partners.push(other) }

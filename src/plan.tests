@@ -39,6 +39,10 @@ test "cells of districts that don't meet would both be stranded" {
 
 expect three_rows().partners(0) == [9] and three_rows().partners(2).is_empty()
 
+test "the first and last cells of the map can be partners" {
+  expect three_rows().partners(9) == [0, 10] and three_rows().partners(5) == [4, 14]
+}
+
 test "a refusal strands just what lies outside each largest piece" (picks: List<(u8, u8)>) {
   var current = plan_of(["AAABBB", "AAABBB", "CCCDDD", "CCCDDD"])
   for (a, b) in picks {
