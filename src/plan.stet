@@ -1,5 +1,6 @@
 // A districting plan, and the trades that may change it.
 import ./grid { Grid, all_connected }
+import ./pieces { lists_stranded, stranded_cells }
 
 // Two cells that exchange districts. Making the same trade again undoes it.
 pub data Trade { first: Size, second: Size }
@@ -71,6 +72,12 @@ pub fn Plan.trade(edit self, trade: Trade) {
   claim succeeds == is_legal(old @grid, old @owners, trade)
   claim if succeeds { @owners == swapped(old @owners, trade) } else { self == old self }
 
+  // A refusal gives the true reason, and a split names just the cells that it would strand.
+  claim (fails :same_district) == (old @owners[trade.first] == old @owners[trade.second])
+  claim if fails :splits(stranded) {
+    lists_stranded(@grid, swapped(@owners, trade), stranded) and not stranded.is_empty()
+  }
+
   if @owners[trade.first] == @owners[trade.second] { fail Refusal.same_district }
   self = @after(trade) else fail Refusal.splits(@stranded_by(trade))
 }
@@ -97,13 +104,5 @@ fn Plan.owners_after(self, trade: Trade) -> List<Size> {
 
 // Returns the cells that the trade would leave outside the largest piece of their district.
 fn Plan.stranded_by(self, trade: Trade) -> List<Size> {
-  owners = @owners_after(trade)
-  labels = @grid.pieces(owners)
-  cells = List.filled_by(owners.size, cell => Size(cell))
-  main_pieces = List.filled_by(@district_count, district => {
-    members = cells.filter(cell => owners[cell] == district)
-    members.map(cell => labels[cell]).max_by(label => labels.count(other => other == label))
-  })
-
-  cells.filter(cell => main_pieces[owners[cell]] != labels[cell])
+  stranded_cells(@grid, @owners_after(trade))
 }

@@ -27,6 +27,15 @@ test "a trade that cuts a district is refused, and names the smaller piece" {
   expect current == three_rows()
 }
 
+test "between equal pieces, the one that starts first in reading order stays" {
+  var current = three_rows()
+  expect current.trade(Trade { first: 2, second: 14 }) fails :splits([2, 3, 4, 14])
+
+  // A's piece on the left starts before the one on the right, though it ends after it.
+  current = plan_of(["AAAA", "ABBB", "CCBB", "CCCD", "DDDD"])
+  expect current.trade(Trade { first: 1, second: 16 }) fails :splits([1, 2, 3, 16])
+}
+
 test "cells that would hang on by a corner are stranded" {
   var current = three_rows()
   expect current.trade(Trade { first: 0, second: 5 }) fails :splits([0, 5])
@@ -69,5 +78,10 @@ fn expect_right_stranded(current: Plan, trade: Trade) {
     main_piece = kept.filter(other => owners[other] == owner).map(other => labels[other])
     expect Set.of(main_piece).size == 1 and main_piece.has(labels[cell]) == kept.has(cell)
     expect labels.count(label => label == labels[cell]) <= main_piece.size
+
+    // A label is the first cell of its piece.
+    if labels.count(label => label == labels[cell]) == main_piece.size {
+      expect main_piece[0] <= labels[cell]
+    }
   }
 }
