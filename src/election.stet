@@ -1,4 +1,5 @@
 // Counting the votes in each district, and the seats that follow from them.
+import ./grid { Grid }
 import ./plan { Plan }
 
 pub const voters_per_cell = 3
@@ -26,9 +27,33 @@ pub fn Race.winner(self) -> Party? {
   if @gold > @purple { :gold } else if @purple > @gold { :purple } else { none }
 }
 
-spec fn gold_in(district: Int, owners: [Size], voters: [GoldVotes], end: Int) -> Int {
+spec fn gold_in(district: Int, owners: [Size], voters: [GoldVotes], end: Size) -> Int {
+  claim 0 <= result <= voters_per_cell * end
+
   range_list(0, end).sum(cell => {
     if owners.get(cell) == district { voters.get(cell) else 0 } else { 0 }
+  })
+}
+
+spec fn purple_in(district: Int, owners: [Size], voters: [GoldVotes], end: Size) -> Int {
+  claim 0 <= result <= voters_per_cell * end
+
+  range_list(0, end).sum(cell => {
+    if owners.get(cell) == district { voters_per_cell - (voters.get(cell) else 0) } else { 0 }
+  })
+}
+
+// The true count in each district, if `owners` gave the district of each cell.
+pub spec fn races_of(
+  grid: Grid,
+  owners: [Size],
+  district_count: Size,
+  voters: [GoldVotes],
+) -> [Race] {
+  cells = grid.width * grid.height
+  range_list(0, district_count).map(district => Race {
+    gold: gold_in(district, owners, voters, cells),
+    purple: purple_in(district, owners, voters, cells),
   })
 }
 
@@ -36,6 +61,7 @@ spec fn gold_in(district: Int, owners: [Size], voters: [GoldVotes], end: Int) ->
 pub fn count_races(districts: Plan, voters: [GoldVotes]) -> List<Race> {
   require voters.size == districts.owners.size
   claim result.size == districts.district_count
+  claim result == races_of(districts.grid, districts.owners, districts.district_count, voters)
 
   // A race has the votes of its own cells, and every resident of them votes once.
   claim every district, race in result {
@@ -47,6 +73,7 @@ pub fn count_races(districts: Plan, voters: [GoldVotes]) -> List<Race> {
   for cell, owner in districts.owners {
     invariant every district, race in races {
       race.gold == gold_in(district, districts.owners, voters, cell)
+        and race.purple == purple_in(district, districts.owners, voters, cell)
         and race.gold + race.purple == voters_per_cell * districts.owners[..cell].count_of(district)
     }
 

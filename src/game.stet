@@ -1,5 +1,6 @@
 // One puzzle being played. This module knows nothing about the screen.
-import ./election { Race, count_races }
+import ./election { Race, count_races, races_of }
+import ./goal { meets }
 import ./plan { Plan, Trade, is_legal, swapped }
 import ./puzzle { Puzzle }
 import ./solver
@@ -26,13 +27,26 @@ pub type Game {
   // Playing never changes the voters, the goal or the first map.
   claim every method { @puzzle == old @puzzle }
 
+// The true count of this puzzle's voters, if `owners` gave the district of each cell.
+spec fn Game.count_for(self, owners: [Size]) -> [Race] {
+  races_of(@puzzle.start.grid, owners, @puzzle.start.district_count, @puzzle.voters)
+}
+
 pub fn Game.new(take puzzle: Puzzle) -> Game {
   Game { current: puzzle.start, route: puzzle.solution, puzzle }
 }
 
-pub fn Game.races(self) -> List<Race> { count_races(@current, @puzzle.voters) }
+pub fn Game.races(self) -> List<Race> {
+  claim result == @count_for(@current.owners)
 
-pub fn Game.is_won(self) -> Bool { @puzzle.goal.is_met(@races()) }
+  count_races(@current, @puzzle.voters)
+}
+
+pub fn Game.is_won(self) -> Bool {
+  claim result == meets(@count_for(@current.owners), @puzzle.goal)
+
+  @puzzle.goal.is_met(@races())
+}
 
 // The cursor stops at the edge of the map.
 pub fn Game.move_cursor(edit self, across: Int, down: Int) {
@@ -96,6 +110,14 @@ pub fn Game.restart(edit self) { self = Game(@puzzle) }
 
 // Returns the races as they'd be if the held cell were traded for the one under the cursor.
 pub fn Game.preview(self) -> List<Race>? {
+  claim if @held is some(first)
+      and is_legal(@current.grid, @current.owners, Trade { first, second: @cursor }) {
+    result is some(races)
+      and races == @count_for(swapped(@current.owners, Trade { first, second: @cursor }))
+  } else {
+    result is none
+  }
+
   next = try @current.after(Trade { first: try @held, second: @cursor })
   count_races(next, @puzzle.voters)
 }

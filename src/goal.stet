@@ -14,28 +14,25 @@ spec fn gold_wins(races: [Race]) -> Int { races.count(race => race.gold > race.p
 
 spec fn purple_wins(races: [Race]) -> Int { races.count(race => race.purple > race.gold) }
 
+pub spec fn meets(races: [Race], goal: Goal) -> Bool {
+  match goal {
+    :most_seats => gold_wins(races) > purple_wins(races)
+    :fair_share => gold_wins(races) + purple_wins(races) == races.size
+      and gold_wins(races) * races.sum(race => race.purple)
+        == purple_wins(races) * races.sum(race => race.gold)
+    :close_races => every race in races {
+      2 * race.gold <= 3 * race.purple and 2 * race.purple <= 3 * race.gold
+    }
+    :gold_seats(count) => gold_wins(races) == count and purple_wins(races) == races.size - count
+  }
+}
+
 pub fn is_close(race: Race) -> Bool {
   100 * max(race.gold, race.purple) <= close_percent * race.total()
 }
 
 pub fn Goal.is_met(self, races: [Race]) -> Bool {
-  claim if self is :most_seats { result == (gold_wins(races) > purple_wins(races)) }
-  claim if self is :gold_seats(count) {
-    result == (gold_wins(races) == count and purple_wins(races) == races.size - count)
-  }
-
-  claim if self is :close_races {
-    result == every race in races {
-      2 * race.gold <= 3 * race.purple and 2 * race.purple <= 3 * race.gold
-    }
-  }
-
-  claim if self is :fair_share {
-    result
-      == (gold_wins(races) + purple_wins(races) == races.size
-        and gold_wins(races) * races.sum(race => race.purple)
-          == purple_wins(races) * races.sum(race => race.gold))
-  }
+  claim result == meets(races, self)
 
   seats = count_seats(races)
   match self {
