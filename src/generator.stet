@@ -13,6 +13,8 @@ const max_setup_trades = 8
 // The same level and seed always give the same puzzle. Nothing limits the number of tries, so after
 // changing a level, test that suitable counties are still common.
 pub fn generate(level: Level, seed: Int) -> Puzzle {
+  claim result.goal == level.goal
+
   var rng = random.stream(seed, level.number())
   loop {
     if try_county(level, edit rng) is some(found) { return found }

@@ -1,8 +1,9 @@
 // A puzzle that's fit to offer. It can only be made along with the trades that win it, so nothing
 // here depends on the solver or the generator being right.
-import ./election { GoldVotes, count_races }
-import ./goal { Goal }
+import ./election { GoldVotes, count_races, races_of }
+import ./goal { Goal, meets }
 import ./plan { Plan, Trade }
+import ./replay { replay_in_parts, replayed }
 
 pub type Puzzle {
   pub readonly start: Plan,
@@ -13,17 +14,42 @@ pub type Puzzle {
   claim @voters.size == @start.owners.size
 
   // It can be won, and isn't won already.
-  claim wins(@start, @voters, @goal, @solution)
-  claim not wins(@start, @voters, @goal, [])
+  claim is_way_to_win(@start, @voters, @goal, @solution)
+  claim not is_way_to_win(@start, @voters, @goal, [])
 
-// Returns whether each trade is legal in its turn, and the goal is met after the last.
+// Whether each trade is legal in its turn, and the true count meets the goal after the last.
+pub spec fn is_way_to_win(start: Plan, voters: [GoldVotes], goal: Goal, trades: [Trade]) -> Bool {
+  replayed(start.grid, start.owners, trades) is some(end)
+    and meets(races_of(start.grid, end, start.district_count, voters), goal)
+}
+
 pub fn wins(start: Plan, voters: [GoldVotes], goal: Goal, trades: [Trade]) -> Bool {
+  claim result == (voters.size == start.owners.size and is_way_to_win(start, voters, goal, trades))
+
   var current = start
-  for trade in trades { current = current.after(trade) else return false }
+  for at, trade in trades {
+    invariant replayed(start.grid, start.owners, trades[..at]) == current.owners
+    invariant current.grid == start.grid and current.district_count == start.district_count
+
+    proof replay_in_parts(start.grid, start.owners, trades[..at + 1], trades[at + 1..])
+    current = current.after(trade) else return false
+  }
+
   voters.size == current.owners.size and goal.is_met(count_races(current, voters))
 }
 
 pub fn Puzzle.of(start: Plan, voters: [GoldVotes], goal: Goal, solution: [Trade]) -> Puzzle? {
+  claim (result is not none)
+    == (voters.size == start.owners.size
+      and is_way_to_win(start, voters, goal, solution)
+      and not is_way_to_win(start, voters, goal, []))
+  claim if result is some(made) {
+    made.start == start
+      and made.voters == voters
+      and made.goal == goal
+      and made.solution == solution
+  }
+
   if voters.size != start.owners.size { return none }
   if wins(start, voters, goal, []) or not wins(start, voters, goal, solution) { return none }
   Puzzle { start, voters, goal, solution }
