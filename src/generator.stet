@@ -13,7 +13,7 @@ const max_setup_trades = 8
 // The same level and seed always give the same puzzle. Nothing limits the number of tries, so after
 // changing a level, test that suitable counties are still common.
 pub fn generate(level: Level, seed: Int) -> Puzzle {
-  claim result.goal == level.goal
+  claim result.goal == level.goal and result.solution.size == level.par
 
   var rng = random.stream(seed, level.number())
   loop {

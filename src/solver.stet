@@ -4,23 +4,39 @@ import random
 import ./election { GoldVotes, Race, count_races, county_vote }
 import ./goal { Goal, close_percent }
 import ./plan { Plan, Trade }
+import ./puzzle { is_way_to_win }
+import ./replay { replayed }
 
 // How many plans are kept after each trade.
 const beam_width = 40
 
 type Attempt { districts: Plan, trades: List<Trade> }
 
+spec fn Attempt.is_reached_from(self, start: Plan) -> Bool {
+  @districts.grid == start.grid
+    and @districts.district_count == start.district_count
+    and replayed(start.grid, start.owners, @trades) == @districts.owners
+}
+
 // A trade that might extend the attempt at `parent`, and the votes that would then be left to move.
 type Candidate { parent: Size, trade: Trade, gap: Int }
 
 // Returns at most `max_trades` legal trades after which the goal is met.
 pub fn solve(start: Plan, voters: [GoldVotes], goal: Goal, max_trades: Int) -> List<Trade>? {
+  claim if result is some(trades) {
+    is_way_to_win(start, voters, goal, trades) and trades.size <= max(max_trades, 0)
+  }
+
   if goal.is_met(count_races(start, voters)) { return List<Trade>() }
 
   var beam: List<Attempt> = [Attempt { districts: start, trades: [] }]
   var seen = Set<List<Size>>(), rng = random.new(0)
   seen.add(start.owners)
-  for _ in 0..max_trades {
+  for made in 0..max_trades {
+    invariant every attempt in beam {
+      attempt.is_reached_from(start) and attempt.trades.size == made
+    }
+
     // Many candidates have the same gap. The shuffle stops one attempt's from filling the beam.
     var candidates = candidates_from(beam, voters, goal)
     rng.shuffle(edit candidates)
@@ -28,6 +44,10 @@ pub fn solve(start: Plan, voters: [GoldVotes], goal: Goal, max_trades: Int) -> L
 
     var next = List<Attempt>()
     for candidate in candidates {
+      invariant every attempt in next {
+        attempt.is_reached_from(start) and attempt.trades.size == made + 1
+      }
+
       if next.size == beam_width { break }
       parent = beam[candidate.parent]
       districts = parent.districts.after(candidate.trade) else continue
