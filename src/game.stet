@@ -1,8 +1,10 @@
 // One puzzle being played. This module knows nothing about the screen.
 import ./election { Race, count_races, races_of }
 import ./goal { meets }
+import ./grid { Grid, all_connected }
 import ./plan { Plan, Trade, is_legal, swapped }
-import ./puzzle { Puzzle }
+import ./puzzle { Puzzle, is_way_to_win }
+import ./replay { replay_in_parts, replayed, trade_undoes_itself }
 import ./solver
 
 // What came of the player's last action.
@@ -23,6 +25,11 @@ pub type Game {
 }
   claim @current.grid == @puzzle.start.grid
   claim @current.district_count == @puzzle.start.district_count
+
+  // The map is always the first one after the legal trades in `history`, and `route` wins from it.
+  claim replayed(@current.grid, @puzzle.start.owners, @history) == @current.owners
+  claim is_way_to_win(@current, @puzzle.voters, @puzzle.goal, @route)
+  claim @hint is none or @hint == @route.first()
 
   // Playing never changes the voters, the goal or the first map.
   claim every method { @puzzle == old @puzzle }
@@ -66,6 +73,21 @@ pub fn Game.pick(edit self) {
     @current == old @current
   }
 
+  // A trade that's made is recorded, so that it can be undone.
+  claim if @current == old @current {
+    @history == old @history and @route == old @route
+  } else {
+    old @held is some(first) and @history == old @history + [Trade { first, second: @cursor }]
+  }
+
+  // Making the hinted trade, in either order, brings the win one trade nearer.
+  claim if old @hint is some(hinted)
+      and old @held is some(first)
+      and is_same_trade(hinted, Trade { first, second: @cursor })
+      and not (old self).is_won() {
+    @route.size == old @route.size - 1
+  }
+
   if @is_won() { return }
   @outcome = :nothing
   first = @held else {
@@ -74,6 +96,10 @@ pub fn Game.pick(edit self) {
   }
 
   trade = Trade { first, second: @cursor }
+  proof if not @route.is_empty() {
+    replay_in_parts(@current.grid, @current.owners, @route[..1], @route[1..])
+  }
+
   @current.trade(trade) catch refusal {
     match refusal {
       :same_district => @held = if first == @cursor { none } else { @cursor }
@@ -83,8 +109,10 @@ pub fn Game.pick(edit self) {
     return
   }
 
+  proof route_ends_as_before(@current.grid, old @current.owners, @route, trade)
   @history.push(trade)
-  @update_route(trade)
+  update_route(edit @route, trade)
+  @hint = none
   @held = none
   @outcome = :traded
 }
@@ -95,18 +123,33 @@ pub fn Game.put_down(edit self) {
 }
 
 pub fn Game.undo(edit self) {
+  claim never panics
+
+  // It takes back just the last trade, if there is one.
+  claim @history == (old @history)[..max(old @history.size - 1, 0)]
+
   @held = none
   trade = @history.pop() else {
     @outcome = :nothing_to_undo
     return
   }
 
+  proof if replayed(@current.grid, @puzzle.start.owners, @history) is some(before) {
+    trade_undoes_itself(@current.grid, before, trade)
+  }
+
+  proof route_ends_as_before(@current.grid, @current.owners, @route, trade)
   @current = @current.after(trade) else panic("a trade is its own inverse")
-  @update_route(trade)
+  update_route(edit @route, trade)
+  @hint = none
   @outcome = :undone
 }
 
-pub fn Game.restart(edit self) { self = Game(@puzzle) }
+pub fn Game.restart(edit self) {
+  claim @current == @puzzle.start and @history.is_empty()
+
+  self = Game(@puzzle)
+}
 
 // Returns the races as they'd be if the held cell were traded for the one under the cursor.
 pub fn Game.preview(self) -> List<Race>? {
@@ -125,22 +168,55 @@ pub fn Game.preview(self) -> List<Race>? {
 // Shows the next trade of the shortest known way to win. That way never grows while the player
 // follows it, so hints can't lead in a circle.
 pub fn Game.ask_for_hint(edit self) {
+  claim @current == old @current and @history == old @history
+  claim @is_won() or @hint is not none
+  claim @route.size <= old @route.size
+
   if @is_won() { return }
+  @put_down()
   if solver.solve(@current, @puzzle.voters, @puzzle.goal, @route.size - 1) is some(shorter) {
     @route = shorter
   }
 
-  @put_down()
+  prove not @route.is_empty()  // The route can't run out before the win, so this never panics.
   @hint = @route[0]
 }
 
 // After a trade that leaves the route, the same trade leads back to it.
-fn Game.update_route(edit self, made: Trade) {
-  @hint = none
+fn update_route(edit route: List<Trade>, made: Trade) {
+  claim route == rerouted(old route, made)
+
   mirrored = Trade { first: made.second, second: made.first }
-  if @route.first() == made or @route.first() == mirrored {
-    _ = @route.remove(0)
+  if route.first() == made or route.first() == mirrored {
+    _ = route.remove(0)
   } else {
-    @route.insert(0, made)
+    route.insert(0, made)
+  }
+}
+
+spec fn rerouted(route: [Trade], made: Trade) -> [Trade] {
+  if route.first() is some(next) and is_same_trade(next, made) {
+    route[1..]
+  } else {
+    [made] + route
+  }
+}
+
+spec fn is_same_trade(a: Trade, b: Trade) -> Bool {
+  a == b or (a.first == b.second and a.second == b.first)
+}
+
+// After any legal trade, the updated route ends at the same map as before.
+proof fn route_ends_as_before(grid: Grid, owners: [Size], route: [Trade], made: Trade) {
+  require all_connected(grid, owners) and is_legal(grid, owners, made)
+  claim replayed(grid, swapped(owners, made), rerouted(route, made))
+    == replayed(grid, owners, route)
+
+  if route.first() is some(next) and is_same_trade(next, made) {
+    prove swapped(owners, next) == swapped(owners, made)
+    replay_in_parts(grid, owners, [next], route[1..])
+  } else {
+    trade_undoes_itself(grid, owners, made)
+    replay_in_parts(grid, swapped(owners, made), [made], route)
   }
 }

@@ -11,6 +11,13 @@ pub spec fn replayed(grid: Grid, owners: [Size], trades: [Trade]) -> [Size]? {
   if is_legal(grid, before, last) { swapped(before, last) } else { none }
 }
 
+// Making a legal trade again is legal, and undoes it.
+pub proof fn trade_undoes_itself(grid: Grid, owners: [Size], trade: Trade) {
+  require all_connected(grid, owners) and is_legal(grid, owners, trade)
+  claim swapped(swapped(owners, trade), trade) == owners
+  claim is_legal(grid, swapped(owners, trade), trade)
+}
+
 // Trades can be replayed in two parts.
 pub proof fn replay_in_parts(grid: Grid, owners: [Size], early: [Trade], late: [Trade]) {
   claim replayed(grid, owners, early + late)
