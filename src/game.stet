@@ -2,6 +2,7 @@
 import ./election { Race, count_races, races_of }
 import ./goal { meets }
 import ./grid { Grid, all_connected }
+import ./pieces { lists_stranded }
 import ./plan { Plan, Trade, is_legal, swapped }
 import ./puzzle { Puzzle, is_way_to_win }
 import ./replay { replay_in_parts, replayed, trade_undoes_itself }
@@ -31,6 +32,22 @@ pub type Game {
   claim is_way_to_win(@current, @puzzle.voters, @puzzle.goal, @route)
   claim @hint is none or @hint == @route.first()
 
+  // The cursor and the held cell are on the map.
+  claim @cursor < @current.owners.size
+  claim if @held is some(cell) { cell < @current.owners.size }
+
+  // The outcome is never stale. Any stranded cells are those of the held cell and the cursor's.
+  claim if @outcome is :traded { not @history.is_empty() }
+  claim if @outcome is :refused(stranded) {
+    @held is some(first)
+      and not stranded.is_empty()
+      and lists_stranded(
+        @current.grid,
+        swapped(@current.owners, Trade { first, second: @cursor }),
+        stranded,
+      )
+  }
+
   // Playing never changes the voters, the goal or the first map.
   claim every method { @puzzle == old @puzzle }
 
@@ -40,6 +57,8 @@ spec fn Game.count_for(self, owners: [Size]) -> [Race] {
 }
 
 pub fn Game.new(take puzzle: Puzzle) -> Game {
+  claim result.puzzle == puzzle and result.current == puzzle.start and result.history.is_empty()
+
   Game { current: puzzle.start, route: puzzle.solution, puzzle }
 }
 
@@ -57,6 +76,8 @@ pub fn Game.is_won(self) -> Bool {
 
 // The cursor stops at the edge of the map.
 pub fn Game.move_cursor(edit self, across: Int, down: Int) {
+  claim @current == old @current and @held == old @held
+
   grid = @current.grid
   @cursor = grid.cell_at(grid.column_of(@cursor) + across, grid.row_of(@cursor) + down) else return
   @outcome = :nothing
@@ -64,6 +85,8 @@ pub fn Game.move_cursor(edit self, across: Int, down: Int) {
 
 // Picks up the cell under the cursor, or trades it for the one that's held.
 pub fn Game.pick(edit self) {
+  claim if old @held is none and not (old self).is_won() { @held == @cursor }
+
   // Until the game is won, a legal trade is always made. No other pick moves a border.
   claim if old @held is some(first)
       and not (old self).is_won()
@@ -72,6 +95,20 @@ pub fn Game.pick(edit self) {
   } else {
     @current == old @current
   }
+
+  // A trade that would split a district is refused, and no other pick is.
+  claim if not (old self).is_won() {
+    (@outcome is :refused(_))
+      == (old @held is some(first)
+        and old @current.owners[first] != old @current.owners[@cursor]
+        and not all_connected(@current.grid, swapped(old @current.owners, Trade {
+          first,
+          second: @cursor,
+        })))
+  }
+
+  claim if @outcome is :refused(_) { @held == old @held }
+  claim @cursor == old @cursor
 
   // A trade that's made is recorded, so that it can be undone.
   claim if @current == old @current {
@@ -118,6 +155,8 @@ pub fn Game.pick(edit self) {
 }
 
 pub fn Game.put_down(edit self) {
+  claim @current == old @current and @held is none
+
   @held = none
   @outcome = :nothing
 }
