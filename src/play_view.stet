@@ -6,6 +6,7 @@ import ./game { Game }
 import ./map_view { Mark, district_name }
 import ./palette
 import ./panel
+import ./plan { Trade, is_legal }
 
 const message_rows = 2
 
@@ -47,18 +48,49 @@ fn draw_map(edit frame: Frame, played: Game) {
   frame.put_frame((frame.columns - map.columns) / 2, (frame.rows - map.rows) / 2, map)
 }
 
-// Returns each cell's mark. Where a cell could have several, the later here matters more.
+// Where a cell could have several marks, the earlier here matters more.
+spec fn mark_for(played: Game, cell: Size) -> Mark? {
+  if played.outcome is :refused(stranded) and stranded.has(cell) { return :stranded }
+  if played.held == cell { return :held }
+  if played.hint is some(hint) and (cell == hint.first or cell == hint.second) { return :hinted }
+
+  first = try played.held
+  if is_legal(played.current.grid, played.current.owners, Trade { first, second: cell }) {
+    :partner
+  } else {
+    none
+  }
+}
+
+// Returns each cell's mark.
 fn marks(played: Game) -> List<Mark?> {
+  claim result.size == played.current.owners.size
+  claim every cell, mark in result { mark == mark_for(played, cell) }
+
   var found = List<Mark?>.filled(played.current.owners.size, none)
   if played.held is some(held) {
-    for cell in played.current.partners(held) { found[cell] = :partner }
+    partners = played.current.partners(held)
+    for at, cell in partners {
+      invariant every other, mark in found {
+        mark == if partners[..at].has(other) { :partner } else { none }
+      }
+
+      found[cell] = :partner
+    }
   }
 
   if played.hint is some(hint) { (found[hint.first], found[hint.second]) = (:hinted, :hinted) }
   if played.held is some(held) { found[held] = :held }
 
   if played.outcome is :refused(stranded) {
-    for cell in stranded { found[cell] = :stranded }
+    spec before = found
+    for at, cell in stranded {
+      invariant every other, mark in found {
+        mark == if stranded[..at].has(other) { :stranded } else { before[other] }
+      }
+
+      found[cell] = :stranded
+    }
   }
 
   found

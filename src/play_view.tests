@@ -1,3 +1,4 @@
+import ./generator
 import ./sketches { three_row_puzzle, with_arrows }
 
 fn screen_after(keys: Str) -> Text {
@@ -40,4 +41,88 @@ test "a hint marks two cells, and says how far the win is" {
   expect screen.contains("┃?●●●?") and screen.contains("?○○○?┃")
   expect screen.contains("You can win in 1 trade.")
   expect screen_after("h v").contains("┃#●●●#") and screen_after("h v").contains("?○○○?┃")
+}
+
+// At this width, the marks of a map of five columns are right beside its voters.
+const map_columns = 33
+
+// Returns each cell's voters with the character on either side, as in "#●●○#", in reading order.
+fn tiles_on(screen: Str) -> List<Text> {
+  var tiles = List<Text>()
+  for line in screen.lines() {
+    chars = line.pad_end(map_columns + 1).char_list().first_items(map_columns).map(char => "{char}")
+    for at in 1..chars.size - 3 {
+      if chars[at..at + 3].all(char => char == "●" or char == "○") {
+        tiles.push(chars[at - 1..at + 4].join(""))
+      }
+    }
+  }
+
+  tiles
+}
+
+// What README.md says that a cell looks like.
+fn expected_tile(played: Game, cell: Size) -> Text {
+  mark = if played.outcome is :refused(stranded) and stranded.has(cell) {
+    "X"
+  } else if played.held == cell {
+    "#"
+  } else if played.hint?.first == cell or played.hint?.second == cell {
+    "?"
+  } else if played.held is some(first)
+      and played.current.after(Trade { first, second: cell }) is not none {
+    "+"
+  } else {
+    " "
+  }
+
+  gold = played.puzzle.voters[cell]
+  voters = "●".repeat(gold) + "○".repeat(3 - gold)
+  if cell != played.cursor { return "{mark}{voters}{mark}" }
+  "»{voters}{if mark == " " { "«" } else { mark }}"
+}
+
+type Cell = Int where 0 <= it < 25
+type Move = pick(Cell) | pick_partner(u8) | put_down | undo | hint
+type Moves = List<Move> where it.size <= 20
+
+fn keys_to_pick(cell: Int) -> Text {
+  with_arrows("^^^^<<<<{"v".repeat(cell / 5)}{">".repeat(cell % 5)} ")
+}
+
+fn keys_for(move: Move, played: Game) -> Text {
+  match move {
+    :pick(cell) => keys_to_pick(cell)
+    :pick_partner(choice) => {
+      partners = played.current.partners(played.held else played.cursor)
+      if partners.is_empty() { " " } else { keys_to_pick(partners[choice % partners.size]) }
+    }
+    :put_down => "\x1b"
+    :undo => "u"
+    :hint => "h"
+  }
+}
+
+test "after any play, the screen shows each cell's voters and mark, and each race's count" (
+  moves: Moves,
+) {
+  set_time_limit(120s)
+  var played = Game(generator.generate(:pack, 0))
+  var session = ui.Session.new((map_columns + 1 + panel.width, 18))
+  for move in moves {
+    session.send_keys(keys_for(move, played))
+    screen = session
+      .render((edit provider) => with ui.View = edit provider { show(edit played, "") })
+      .text()
+    expect tiles_on(screen) == List.filled_by(25, cell => expected_tile(played, cell))
+
+    for district, race in played.races() {
+      line = screen.lines()[1 + district]
+      winner = if race.gold > race.purple { "Gold" } else { "Purple" }
+      words = line.words().list()
+      expect words.last_items(2) == ["{race.gold}–{race.purple}", winner]
+      expect line.contains("{district_name(district)} █")
+        or line.contains("{district_name(district)} ▒")
+    }
+  }
 }
