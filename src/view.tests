@@ -33,6 +33,8 @@ test "every map fits the smallest terminal, with all of its voters and races" {
   var state = App(level, 1)
   screen = type_keys(edit state, "")
 
+  expect screen.lines()[1] == "Goal: {lesson.goal_text(state.game)}"
+
   // The legend has one dot of each kind.
   expect screen.count("●") == level.gold + 1
   expect screen.count("●") + screen.count("○") == 3 * level.width * level.height + 2
