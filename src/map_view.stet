@@ -13,6 +13,17 @@ pub const smallest = Scale { across: voters_per_cell + 1, down: 2 }
 
 // Returns the largest scale at which the map fits, unless that would stretch its cells too far.
 pub fn fit(shape: Grid, columns: Int, rows: Int) -> Scale {
+  claim if columns > 0 and rows > 0 {
+    shape.width * result.across < columns and shape.height * result.down < rows
+  }
+
+  // A cell gets room for its voters if the screen has it, and likewise for its marks.
+  claim if columns > 4 * shape.width and rows > 2 * shape.height {
+    result.across >= 4 and result.down >= 2
+  }
+
+  claim if columns > 6 * shape.width and rows > 2 * shape.height { result.across >= 6 }
+
   down = (rows - 1) / shape.height
   across = min((columns - 1) / shape.width, 4 * down)
 
