@@ -173,6 +173,7 @@ pub fn Game.undo(edit self) {
     return
   }
 
+  // The last trade was legal when it was made, so making it again is too.
   proof if replayed(@current.grid, @puzzle.start.owners, @history) is some(before) {
     trade_undoes_itself(@current.grid, before, trade)
   }
@@ -255,7 +256,7 @@ proof fn route_ends_as_before(grid: Grid, owners: [Size], route: [Trade], made: 
     prove swapped(owners, next) == swapped(owners, made)
     replay_in_parts(grid, owners, [next], route[1..])
   } else {
-    trade_undoes_itself(grid, owners, made)
-    replay_in_parts(grid, swapped(owners, made), [made], route)
+    trade_undoes_itself(grid, owners, made)  // The new first trade leads back to `owners`.
+    replay_in_parts(grid, swapped(owners, made), [made], route)  // The old route follows.
   }
 }

@@ -55,6 +55,8 @@ pub fn stranded_cells(grid: Grid, owners: [Size]) -> List<Size> {
   }
 
   labels = grid.pieces(owners)
+
+  // A label stands for a piece.
   prove every a in 0..owners.size {
     every b in 0..owners.size { same_piece(grid, owners, a, b) == (labels[a] == labels[b]) }
   }
@@ -83,18 +85,9 @@ pub fn stranded_cells(grid: Grid, owners: [Size]) -> List<Size> {
       }
     }
 
-    invariant every marked in stranded {
-      any other in 0..owners.size {
-        owners[other] == owners[marked]
-          and not same_piece(grid, owners, other, marked)
-          and not is_stranded(grid, owners, other)
-      }
-    }
-
     anchor = anchor_of(owners, sizes, cell)
     prove is_anchor(grid, owners, anchor)
     prove is_stranded(grid, owners, cell) == (labels[anchor] != labels[cell])
-    prove not is_stranded(grid, owners, anchor)
     if labels[anchor] != labels[cell] { stranded.push(cell) }
   }
 
