@@ -45,6 +45,14 @@ test "the command line chooses the map and the seed" {
   expect main() == 0 and Stdout.out.contains("Map 2 of 8") and Stdout.out.contains("seed 77")
 }
 
+test "the largest seed reaches the game whole" {
+  run_as_written()
+  Env.arguments = ["--seed", "4294967295"]
+  Stdin.after(1s, " ")
+  Stdin.after(2s, "q")
+  expect main() == 0 and Stdout.out.contains("seed 4294967295")
+}
+
 test "a map that doesn't exist is refused" {
   Env.arguments = ["--map", each("0", "9")]
   expect main() == 2 and Log.lines.any(line => line.contains("from 1 to 8"))

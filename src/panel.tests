@@ -41,3 +41,10 @@ test "a close race doesn't look like a tie" {
   expect gold_bar_width(Race { gold: 11, purple: 10 }) == 5
   expect gold_bar_width(Race { gold: 9, purple: 9 }) == 4
 }
+
+test "a share of the vote is rounded to the nearest percent" {
+  expect vote_runs(Race { gold: 45, purple: 63 }).map(run => run.text)
+    == ["Gold 42%", " Purple 58%"]
+  expect vote_runs(Race { gold: 49, purple: 98 }).map(run => run.text)
+    == ["Gold 33%", " Purple 67%"]
+}

@@ -1,5 +1,5 @@
 import ./generator
-import ./sketches { three_row_puzzle, with_arrows }
+import ./sketches { make_trade, three_row_puzzle, with_arrows }
 
 fn screen_after(keys: Str) -> Text {
   var played = Game(three_row_puzzle()), session = ui.Session.new((64, 14))
@@ -32,6 +32,11 @@ test "a split is refused, with the stranded cells marked until the cursor moves"
   expect not screen_after("> >>>v <").contains("X")
 }
 
+test "a refusal says how many cells it marks" {
+  expect screen_after("> >>>v ").contains("strand the 1 cell")
+  expect screen_after(" v ").contains("strand the 2 cells")
+}
+
 test "a stranded cell is marked even under the cursor" {
   expect screen_after(" v ").contains("┃X●●●X") and screen_after(" v ").contains("┃»●●●X")
 }
@@ -41,6 +46,17 @@ test "a hint marks two cells, and says how far the win is" {
   expect screen.contains("┃?●●●?") and screen.contains("?○○○?┃")
   expect screen.contains("You can win in 1 trade.")
   expect screen_after("h v").contains("┃#●●●#") and screen_after("h v").contains("?○○○?┃")
+}
+
+test "a hint counts the trades from here, and not from the first map" {
+  var played = Game(generator.generate(:pack, 0))
+  for left in ["3 trades.", "2 trades.", "1 trade."] {
+    played.ask_for_hint()
+    expect message(played).ends_with("You can win in {left}")
+    make_trade(edit played, played.hint else panic("there's no hint"))
+  }
+
+  expect played.is_won()
 }
 
 // At this width, the marks of a map of five columns are right beside its voters.
@@ -115,6 +131,8 @@ test "after any play, the screen shows each cell's voters and mark, and each rac
       .render((edit provider) => with ui.View = edit provider { show(edit played, "") })
       .text()
     expect tiles_on(screen) == List.filled_by(25, cell => expected_tile(played, cell))
+
+    expect screen.contains("Trades {played.history.size}, par 3")
 
     for district, race in played.races() {
       line = screen.lines()[1 + district]

@@ -1,5 +1,6 @@
 // Builds maps and keys from text, for the tests of several modules.
 import ./election { GoldVotes }
+import ./game { Game }
 import ./grid { Grid }
 import ./plan { Plan, Trade }
 import ./puzzle { Puzzle }
@@ -22,6 +23,17 @@ pub fn three_row_puzzle() -> Puzzle {
   start = plan_of(["AAAAA", "BBBBB", "CCCCC"])
   voters = voters_of(["33330", "33000", "00000"])
   Puzzle.of(start, voters, :most_seats, [Trade { first: 0, second: 9 }]) else panic("it's winnable")
+}
+
+// Moves the cursor to each of the trade's cells, and picks it.
+pub fn make_trade(edit played: Game, trade: Trade) {
+  shape = played.current.grid
+  for cell in [trade.first, trade.second] {
+    across = shape.column_of(cell) - shape.column_of(played.cursor)
+    down = shape.row_of(cell) - shape.row_of(played.cursor)
+    played.move_cursor(across, down)
+    played.pick()
+  }
 }
 
 // Turns each of ^, v, < and > into what the terminal sends for that arrow.

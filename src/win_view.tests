@@ -1,13 +1,16 @@
-import ./sketches { three_row_puzzle }
+import ./plan { Trade }
+import ./sketches { make_trade, three_row_puzzle }
+
+fn screen_after(trades: [(Size, Size)]) -> Text {
+  var played = Game(three_row_puzzle()), session = ui.Session.new((80, 12))
+  for (first, second) in trades { make_trade(edit played, Trade { first, second }) }
+  session
+    .render((edit provider) => with ui.View = edit provider { show(played, "So there.") })
+    .text()
+}
 
 test "the first map is on the left, and the final one on the right" {
-  var played = Game(three_row_puzzle()), session = ui.Session.new((80, 12))
-  played.pick()
-  played.move_cursor(4, 1)
-  played.pick()
-  frame =
-    session.render((edit provider) => with ui.View = edit provider { show(played, "So there.") })
-  expect frame.text() == """
+  expect screen_after([(0, 9)]) == """
            First map: Gold 1 Purple 2              Final map: Gold 2 Purple 1
         ┏━━━━━━━━━━━━━━━━━━━━━━━━━━━━━┓         ┏━━━━━┳━━━━━━━━━━━━━━━━━━━━━━━┓
         ┃ ●●●   ●●● A ●●●   ●●●   ○○○ ┃         ┃ ●●● ┃ ●●●   ●●● A ●●●   ○○○ ┃
@@ -21,4 +24,8 @@ test "the first map is on the left, and the final one on the right" {
     So there.
     n next map  c another county  r play again  q quit
     """
+}
+
+test "a win over par counts every trade" {
+  expect screen_after([(4, 5), (4, 5), (0, 9)]).contains("You won in 3 trades. Par is 1.")
 }
