@@ -3,7 +3,11 @@ import ./level { Level }
 import ./sketches { plan_of, three_row_puzzle }
 
 fn Game.pick_at(edit self, cell: Size) {
-  @cursor = cell
+  grid = @current.grid
+  @move_cursor(
+    grid.column_of(cell) - grid.column_of(@cursor),
+    grid.row_of(cell) - grid.row_of(@cursor),
+  )
   @pick()
 }
 
@@ -42,7 +46,8 @@ test "a refused trade changes no district, and the cell is still held" {
 
 test "a win ends the trading" {
   expect after_picking([0, 9]).is_won()
-  expect after_picking([0, 9, 0, 9]) == Game { ..after_picking([0, 9]), cursor: 9 }
+  expect after_picking([0, 9, 0, 9])
+    == Game { ..after_picking([0, 9]), cursor: 9, outcome: :nothing }
 }
 
 test "undo and restart go back to the first map" {

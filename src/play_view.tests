@@ -1,5 +1,6 @@
 import ./generator
 import ./sketches { make_trade, three_row_puzzle, with_arrows }
+import ./solver
 
 fn screen_after(keys: Str) -> Text {
   var played = Game(three_row_puzzle()), session = ui.Session.new((64, 14))
@@ -99,7 +100,7 @@ fn expected_tile(played: Game, cell: Size) -> Text {
 }
 
 type Cell = Int where 0 <= it < 25
-type Move = pick(Cell) | pick_partner(u8) | put_down | undo | hint
+type Move = trade(u8) | pick(Cell) | pick_partner(u8) | put_down | undo | hint
 type Moves = List<Move> where it.size <= 20
 
 fn keys_to_pick(cell: Int) -> Text {
@@ -108,6 +109,12 @@ fn keys_to_pick(cell: Int) -> Text {
 
 fn keys_for(move: Move, played: Game) -> Text {
   match move {
+    :trade(choice) => {
+      legal = solver.border_trades(played.current)
+        .filter(trade => played.current.after(trade) is not none)
+      trade = legal[choice % legal.size]
+      "\x1b{keys_to_pick(trade.first)}{keys_to_pick(trade.second)}"
+    }
     :pick(cell) => keys_to_pick(cell)
     :pick_partner(choice) => {
       partners = played.current.partners(played.held else played.cursor)
@@ -126,7 +133,7 @@ test "after any play, the screen shows each cell's voters and mark, and each rac
   var played = Game(generator.generate(:pack, 0))
   var session = ui.Session.new((map_columns + 1 + panel.width, 18))
   for move in moves {
-    session.send_keys(keys_for(move, played))
+    session.send_keys(keys_for(move, played), uses_alt: false)
     screen = session
       .render((edit provider) => with ui.View = edit provider { show(edit played, "") })
       .text()
