@@ -24,6 +24,7 @@
   pieces are stranded. Between equal pieces, the one that starts first in reading order stays.
 - After a refusal the cell is still held, and the stranded marks stay until the cursor moves or the
   player does something else. Picking another cell of the same district holds that one instead.
+- A cell shows one mark. Stranded comes first, then held, then hinted, then can be traded for.
 - Gold has at most 42% of the vote, apart from 44% on the map that asks for close races.
 - A race is close if neither party has over 60% of it. A fair share has to be exact, with no ties.
 - Par is the number of trades that the solver needed, so a player may be able to beat it.

@@ -35,22 +35,41 @@ that it can be traded for `+`, a hint `?`, and the cells that a refused trade wo
 - Every district always has the same number of cells, and is in one piece. Corners don't count.
 - Until the map is won, a trade between two districts is made exactly when it leaves every district
   in one piece. It moves just those two cells, and a refused trade moves none.
-- Each race counts the voters of its own cells, once each. The party with more votes gets the seat,
-  and a tie goes to neither.
-- Each of the four kinds of goal is met exactly when that count says so.
+- A refusal strands at least one cell, and just those outside the largest piece of their district.
+  Between equal pieces, the one that starts first in reading order stays.
+- Each cell is given the right mark. `X` is for the cells that the refused trade would strand, and
+  `+` for all those that the held cell can be traded for, unless they have another mark.
+- Each race counts the voters of its own cells, once each, and so does the preview of a trade. The
+  party with more votes gets the seat, and a tie goes to neither.
+- A map is won exactly when that count meets its goal, for each of the four kinds of goal.
+- Every puzzle can be won by legal trades in par, has its level's goal, and isn't won already. The
+  generator checks each one as it's made and drops any that fails, and that check is proved right.
 - Playing a puzzle never changes its voters, its goal or its first map.
+- The map is always the first one after the trades that haven't been undone. Undo takes back just
+  the last of them and can't panic, and restart goes back to the first map.
+- Until the map is won there's always a trade to hint, and it begins a legal way to win. Making it
+  leaves one trade fewer on that way, and asking again never adds any.
+- A map fits the space that it's given, with room for its voters and marks if that space has it.
 
-**Checked for every puzzle, as it's made:** it isn't won already, and a solution is replayed from
-its first map under the same rules as the player's trades. It's proved that no puzzle skips this.
+**Where the proofs stop:** they end at the state of play and the list of marks, so they don't cover
+which key does what, or how any of it reaches the screen. Apart from undo's, they're about calls
+that return. It isn't proved that the generator ever finds a puzzle, or that counting and the
+solver's search can't overflow or index out of range. Those are checked as the program runs.
 
-**Only tested:** which cells are marked as stranded, that the generator soon finds a puzzle, Gold's
-share of the vote, undo and restart, that hints lead to a win, the keys, and all that's drawn.
+**Only tested:**
+- That the generator soon finds a puzzle, with the level's size, first seats and share of the vote.
+- That a seed keeps its counties. Those of four seeds, on every map, are in src/golden.
+- That the goal in words is the goal that wins, on every count that each map's voters could give.
+- The keys, including that a won map takes no undo.
+- All that's drawn. Borders, colors, voters, marks and races are read back from the screen after
+  random trades.
 
 ## The code
 
 | In src/ | What it has |
 |-|-|
-| grid, plan, election, goal, puzzle | The rules |
+| grid, pieces, plan, election, goal, puzzle | The rules |
+| replay | What it means to play a list of trades, for the proofs |
 | level, generator, solver | Inventing counties that can be won |
 | game, app | The state of play |
 | view, play_view, win_view, help_view | The screens and their keys |
