@@ -254,7 +254,7 @@ proof fn route_ends_as_before(grid: Grid, owners: [Size], route: [Trade], made: 
 
   if route.first() is some(next) and is_same_trade(next, made) {
     prove swapped(owners, next) == swapped(owners, made)
-    replay_in_parts(grid, owners, [next], route[1..])
+    replay_in_parts(grid, owners, [next], route[1..])  // The rest of the route follows.
   } else {
     trade_undoes_itself(grid, owners, made)  // The new first trade leads back to `owners`.
     replay_in_parts(grid, swapped(owners, made), [made], route)  // The old route follows.
