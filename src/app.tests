@@ -22,6 +22,26 @@ test "going back gives the same county, and asking for another doesn't" {
   expect state.game.puzzle != first and state.level == :first_trade
 }
 
+// The first map is so small that two seeds in a row, such as these, can give the same county.
+const repeated_seed: u32 = 4674
+
+expect App(:first_trade, repeated_seed).game == App(:first_trade, repeated_seed + 1).game
+
+test "a county isn't offered again as a new one, even if the next seed repeats it" {
+  var state = App(:first_trade, repeated_seed)
+  first_voters = state.game.puzzle.voters
+  if each(true, false) {
+    state.another_county()
+  } else {
+    for _ in Level.all { state.next_map() }
+  }
+
+  expect state.game.puzzle.voters != first_voters
+
+  // The seed on the screen is still the one that gives this county.
+  expect state == App(:first_trade, repeated_seed + 2)
+}
+
 fn county_text(level: Level, seed: u32) -> Text {
   state = App(level, seed)
   made = state.game.puzzle
