@@ -16,11 +16,18 @@ const name_starts = ["Ash", "Bram", "Cold", "Elder", "Fern", "Har", "Mill", "Oak
 const name_ends = ["brook", "bury", "dale", "field", "ford", "haven", "mont", "ridge", "wick"]
 
 pub fn App.new(level: Level, seed: u32) -> App {
+  claim result.level == level and result.seed == seed
+  claim result.game.puzzle == generator.generate(level, Int(seed))
+
   App { level, seed, game: Game(generator.generate(level, Int(seed))) }
 }
 
 // After the last map comes the first again, with new counties.
 pub fn App.next_map(edit self) {
+  claim if (old @level).number() == Level.all.size {
+    @game.puzzle.voters != generator.generate(@level, Int(old @seed)).voters
+  }
+
   self = match Level.numbered(@level.number() + 1) {
     some(next) => App(next, @seed)
     none => App(Level.all[0], @seed +% 1)
@@ -31,7 +38,11 @@ pub fn App.previous_map(edit self) {
   if Level.numbered(@level.number() - 1) is some(previous) { self = App(previous, @seed) }
 }
 
-pub fn App.another_county(edit self) { self = App(@level, @seed +% 1) }
+pub fn App.another_county(edit self) {
+  claim @level == old @level and @game.puzzle.voters != old @game.puzzle.voters
+
+  self = App(@level, @seed +% 1)
+}
 
 pub fn App.county_name(self) -> Text {
   var rng = random.stream(@seed, @level.number())
