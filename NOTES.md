@@ -31,5 +31,6 @@
 - A won map takes no more trades or undos until it's restarted.
 - Any map can be skipped. Leaving or restarting one drops its trades without asking, and nothing is
   saved between runs.
-- Asking for another county, or going past the last map, adds one to the seed.
+- Asking for another county moves on to the next seed that puts this map's voters somewhere else.
+  Going past the last map does the same for the first map.
 - A terminal that's too small shows only a request to enlarge it, and the game waits as it was.

@@ -22,26 +22,27 @@ pub fn App.new(level: Level, seed: u32) -> App {
   App { level, seed, game: Game(generator.generate(level, Int(seed))) }
 }
 
-// After the last map comes the first again, with new counties.
+// After the last map comes the first again, with another county.
 pub fn App.next_map(edit self) {
   claim if (old @level).number() == Level.all.size {
     @game.puzzle.voters != generator.generate(@level, Int(old @seed)).voters
   }
 
-  self = match Level.numbered(@level.number() + 1) {
-    some(next) => App(next, @seed)
-    none => App(Level.all[0], @seed +% 1)
-  }
+  next = Level.numbered(@level.number() + 1)
+  self = App(next else Level.all[0], @seed)
+  if next is none { @another_county() }
 }
 
 pub fn App.previous_map(edit self) {
   if Level.numbered(@level.number() - 1) is some(previous) { self = App(previous, @seed) }
 }
 
+// A small map has few counties, so the next seed may put the voters just where they are now.
 pub fn App.another_county(edit self) {
   claim @level == old @level and @game.puzzle.voters != old @game.puzzle.voters
 
-  self = App(@level, @seed +% 1)
+  voters = @game.puzzle.voters
+  while @game.puzzle.voters == voters { self = App(@level, @seed +% 1) }
 }
 
 pub fn App.county_name(self) -> Text {
