@@ -76,7 +76,7 @@ pub fn Game.is_won(self) -> Bool {
 
 // The cursor stops at the edge of the map.
 pub fn Game.move_cursor(edit self, across: Int, down: Int) {
-  claim @current == old @current and @held == old @held
+  claim self == Game { ..old self, cursor: @cursor, outcome: @outcome }
 
   grid = @current.grid
   @cursor = grid.cell_at(grid.column_of(@cursor) + across, grid.row_of(@cursor) + down) else return
@@ -112,7 +112,7 @@ pub fn Game.pick(edit self) {
 
   // A trade that's made is recorded, so that it can be undone.
   claim if @current == old @current {
-    @history == old @history and @route == old @route
+    @history == old @history and @route == old @route and @hint == old @hint
   } else {
     old @held is some(first) and @history == old @history + [Trade { first, second: @cursor }]
   }
@@ -155,7 +155,7 @@ pub fn Game.pick(edit self) {
 }
 
 pub fn Game.put_down(edit self) {
-  claim @current == old @current and @held is none
+  claim self == Game { ..old self, held: none, outcome: :nothing }
 
   @held = none
   @outcome = :nothing
