@@ -11,7 +11,8 @@ import ./solver
 const max_setup_trades = 8
 
 // The same level and seed always give the same puzzle. Nothing limits the number of tries, so after
-// changing a level, test that suitable counties are still common.
+// changing a level, test that suitable counties are still common. Use only those methods of Rng
+// whose results `stet doc random` promises to keep from one release to the next.
 pub fn generate(level: Level, seed: Int) -> Puzzle {
   claim result.goal == level.goal and result.solution.size == level.par
 
@@ -38,7 +39,7 @@ fn try_county(level: Level, edit rng: Rng) -> Puzzle? {
 
 // Gold's voters live mostly around one or two towns.
 fn settle_voters(level: Level, grid: Grid, edit rng: Rng) -> List<GoldVotes> {
-  towns = List.filled_by(rng.between(1, 2), _ => Size(rng.below(grid.cell_count())))
+  towns = List.filled_by(1 + rng.below(2), _ => Size(rng.below(grid.cell_count())))
   (group_size, scatter) = (level.voting.group_size, level.voting.scatter)
 
   // A group is voters of one cell who vote together. Those who feel nearest to town are for Gold.
