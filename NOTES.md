@@ -2,9 +2,16 @@
 
 ## Open questions
 - Does "the most seats" mean more than the other party, or more than half of all seats? They differ
-  only when a district is tied. We take it as more than the other party.
+  only when a district is tied. We take it as more than the other party. Map 5 couldn't be won the
+  other way.
 - Do the two cells of a trade have to touch each other? We say no: they may be anywhere along the
   border between their two districts.
+- Should r, n, p and c ask before they drop a student's trades? They don't, and undo can't bring
+  them back.
+- Should there be a way back from c? It changes the seed for all eight maps, so a student who
+  presses it has to start the program again to rejoin the class.
+- Should the win screen show each race? It shows the two maps and their seats, so the final margins
+  never appear, and without color it doesn't say who won which district.
 
 ## Rules that must always hold
 1. Every puzzle that I'm offered can be won by legal trades from its starting map, and isn't won

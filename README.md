@@ -49,12 +49,16 @@ that it can be traded for `+`, a hint `?`, and the cells that a refused trade wo
   the last of them and can't panic, and restart goes back to the first map.
 - Until the map is won there's always a trade to hint, and it begins a legal way to win. Making it
   leaves one trade fewer on that way, and asking again never adds any.
-- A map fits the space that it's given, with room for its voters and marks if that space has it.
+- Asking for another county never gives the same voters in the same places. Each is checked as it's
+  made, and skipped if it's a repeat.
+- The size that's chosen for a map's cells fits the space, with room for their voters and marks if
+  that space has it.
 
-**Where the proofs stop:** they end at the state of play and the list of marks, so they don't cover
-which key does what, or how any of it reaches the screen. Apart from undo's, they're about calls
-that return. It isn't proved that the generator ever finds a puzzle, or that counting and the
-solver's search can't overflow or index out of range. Those are checked as the program runs.
+**Where the proofs stop:** they end at the state of play, the list of marks and the size of a cell,
+so they don't cover which key does what, or how any of it is drawn. Apart from undo's, they're about
+calls that return. It isn't proved that the search for a county ever ends, and nothing limits its
+tries. Nor is it proved that counting and the solver can't overflow or index out of range, which is
+checked as the program runs.
 
 **Only tested:**
 - That the generator soon finds a puzzle, with the level's size, first seats and share of the vote.
