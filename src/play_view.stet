@@ -116,7 +116,8 @@ fn instruction(played: Game) -> Text {
   }
 
   if played.hint is not none {
-    left = played.route.size.with_noun("trade", "trades")
+    // There may be a shorter way than the route.
+    left = if played.route.size == 1 { "1 trade" } else { "at most {played.route.size} trades" }
     return "Hint: trade the cells marked ? for each other.\nYou can win in {left}."
   }
 

@@ -51,7 +51,7 @@ test "a hint marks two cells, and says how far the win is" {
 
 test "a hint counts the trades from here, and not from the first map" {
   var played = Game(generator.generate(:pack, 0))
-  for left in ["3 trades.", "2 trades.", "1 trade."] {
+  for left in ["at most 3 trades.", "at most 2 trades.", "1 trade."] {
     played.ask_for_hint()
     expect message(played).ends_with("You can win in {left}")
     make_trade(edit played, played.hint else panic("there's no hint"))

@@ -35,7 +35,7 @@ fn main() {
   // The last map is the largest, and a hint there is the longest search.
   terminal.add("nnnnnnnh".bytes)
   wait_for(terminal, edit screen, "Map 8 of 8")
-  wait_for(terminal, edit screen, "You can win in 9 trades")
+  wait_for(terminal, edit screen, "You can win in at most 9 trades")
   terminal.add("\x1b[B ".bytes)
   wait_for(terminal, edit screen, "#")
   terminal.add("q".bytes)
