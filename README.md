@@ -23,7 +23,8 @@ and 22 rows. The game can be played without color.
 | Esc | Put the cell down |
 | u, r | Undo a trade, or restart the map |
 | h | Mark the next trade of a way to win |
-| n, p, c | Go to the next map, the previous one, or another county for this one |
+| n, p | Go to the next map or the previous one, with the seed that the run started with |
+| c | Open another county for this map alone |
 | ?, q | Show the rules, or quit |
 
 Each cell holds three voters, `●` for Gold and `○` for Purple. The held cell is marked `#`, the cells

@@ -1,6 +1,6 @@
 import ./sketches { sketch_of }
 
-test "the maps run in order, and then begin again with new counties" {
+test "the maps run in order, and then begin again with the same seed" {
   var state = App(:first_trade, 5)
   state.previous_map()
   expect state == App(:first_trade, 5)
@@ -9,7 +9,7 @@ test "the maps run in order, and then begin again with new counties" {
     state.next_map()
   }
 
-  expect state == App(:first_trade, 6)
+  expect state == App(:first_trade, 5)
 }
 
 test "going back gives the same county, and asking for another doesn't" {
@@ -30,16 +30,12 @@ expect App(:first_trade, repeated_seed).game == App(:first_trade, repeated_seed 
 test "a county isn't offered again as a new one, even if the next seed repeats it" {
   var state = App(:first_trade, repeated_seed)
   first_voters = state.game.puzzle.voters
-  if each(true, false) {
-    state.another_county()
-  } else {
-    for _ in Level.all { state.next_map() }
-  }
-
+  state.another_county()
   expect state.game.puzzle.voters != first_voters
 
   // The seed on the screen is still the one that gives this county.
-  expect state == App(:first_trade, repeated_seed + 2)
+  expect state.level == :first_trade and state.seed == repeated_seed + 2
+  expect state.game == App(:first_trade, repeated_seed + 2).game
 }
 
 fn county_text(level: Level, seed: u32) -> Text {

@@ -10,7 +10,7 @@ import ./plan { Trade, is_legal }
 
 const message_rows = 2
 
-pub fn show(edit played: Game, advice: Str) {
+pub fn show(edit played: Game, advice: Str, way_back: Text? = none) {
   ui.row(height: :fill, gap: 1, () => {
     ui.canvas((edit frame) => draw_map(edit frame, played))
     panel.show(played)
@@ -22,6 +22,7 @@ pub fn show(edit played: Game, advice: Str) {
     ui.text(message(played), style: style)
   })
 
+  if way_back is some(notice) { ui.label(notice, style: palette.advice) }
   ui.label(
     "arrows move  space pick  u undo  h hint  r restart  n next  ? help  q quit",
     style: palette.faint,

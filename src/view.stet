@@ -40,9 +40,9 @@ fn show_help(edit state: App) {
 fn show_map(edit state: App) {
   header(state)
   if state.game.is_won() {
-    win_view.show(state.game, lesson.takeaway(state.level))
+    win_view.show(state.game, lesson.takeaway(state.level), way_back(state))
   } else {
-    play_view.show(edit state.game, lesson.advice(state.level))
+    play_view.show(edit state.game, lesson.advice(state.level), way_back(state))
   }
 
   if ui.is_pressed(:char('r')) { state.game.restart() }
@@ -59,4 +59,9 @@ fn header(state: App) {
     Run { text: "  {state.county_name()}, seed {state.seed}", style: palette.faint },
   ])
   ui.label("Goal: {lesson.goal_text(state.game)}", style: palette.strong)
+}
+
+// Tells a student who has left the class's counties how to rejoin them.
+fn way_back(state: App) -> Text? {
+  if state.seed == state.run_seed { none } else { "n and p go back to seed {state.run_seed}." }
 }

@@ -1,5 +1,6 @@
 // A Session runs the view with no terminal.
 import ./election { count_races, count_seats }
+import ./plan { Trade }
 import ./sketches { with_arrows }
 
 fn render(edit session: ui.Session, edit state: App) -> Text {
@@ -93,6 +94,53 @@ test "every map can be won by keys, and then shows the same voters with differen
   // A key too many doesn't lose the comparison.
   expect type_keys(edit state, " \ru") == screen
   expect type_keys(edit state, "r").contains("Trades 0")
+}
+
+fn top_line_after(edit state: App, keys: Str) -> Text { type_keys(edit state, keys).lines()[0] }
+
+test "after the last map, n opens the first with the run's seed" {
+  var state = App(:landslide, 42)
+  expect top_line_after(edit state, each("n", "cn"))
+    == "Map 1 of 8: One trade  Wrenford County, seed 42"
+}
+
+test "c changes one map's seed, and n and p go back to the run's" {
+  var state = App(:first_trade, 4674)
+  expect top_line_after(edit state, "c").ends_with("seed 4676")
+  expect top_line_after(edit state, "n") == "Map 2 of 8: Packing  Milldale County, seed 4674"
+  expect top_line_after(edit state, "ccp").ends_with("seed 4674") and state.level == :first_trade
+}
+
+test "on the first map p does nothing, whatever its seed" {
+  keys = each("> ", "c> ")
+  expect screen_after("{keys}p") == screen_after(keys)
+}
+
+fn trade_by_keys(edit state: App, trade: Trade) -> Text {
+  _ = pick_by_keys(edit state, trade.first)
+  pick_by_keys(edit state, trade.second)
+}
+
+fn win_by_keys(edit state: App) -> Text {
+  for trade in copy state.game.route { _ = trade_by_keys(edit state, trade) }
+  type_keys(edit state, "")
+}
+
+test "another seed's county names the way back, in play and after a win, and still fits" {
+  set_time_limit(120s)
+  level = each(Level.all)
+  var state = App(level, 4_000_000_000)
+  expect not type_keys(edit state, "").contains("go back")
+
+  in_play = type_keys(edit state, "c")
+  voters = 3 * level.width * level.height
+  for (screen, dots) in [(in_play, voters + 2), (win_by_keys(edit state), 2 * voters)] {
+    expect screen.lines()[0].ends_with("seed 4000000001")
+    expect screen.contains("n and p go back to seed 4000000000.") and not screen.contains("…")
+    expect screen.count("●") + screen.count("○") == dots
+  }
+
+  expect not type_keys(edit state, "n").contains("go back")
 }
 
 test "the help fits the screen, and leaves the game as it was" {

@@ -8,7 +8,7 @@ import ./palette
 import ./panel
 import ./plan { Plan }
 
-pub fn show(played: Game, takeaway: Str) {
+pub fn show(played: Game, takeaway: Str, way_back: Text? = none) {
   ui.canvas((edit frame) => {
     half = frame.columns / 2
     voters = played.puzzle.voters
@@ -17,7 +17,13 @@ pub fn show(played: Game, takeaway: Str) {
   })
 
   trades = played.history.size.with_noun("trade", "trades")
-  ui.label("You won in {trades}. Par is {played.puzzle.solution.size}.", style: palette.strong)
+  ui.row(gap: 2, () => {
+    ui.label("You won in {trades}. Par is {played.puzzle.solution.size}.", style: palette.strong)
+
+    // On the smallest terminal, the tallest maps leave this no row of its own.
+    if way_back is some(notice) { ui.label(notice, style: palette.advice) }
+  })
+
   vote = panel.vote_runs(county_vote(played.races()))
   ui.styled_text([Run { text: "Same voters, different winners. Both maps vote " }] + vote)
   ui.label(takeaway)
