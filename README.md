@@ -14,7 +14,8 @@ vote share, shut a party out, use a tie, or make every race close.
     tmp/main --map 3 --seed 42
 
 A class that shares a seed gets the same counties. The terminal needs UTF-8, and at least 80 columns
-and 22 rows. The game can be played without color.
+and 22 rows. The game can be played without color. Each county stays as it was left until you quit,
+and nothing is saved between runs.
 
 | Key | What it does |
 |-|-|

@@ -1,8 +1,10 @@
-// The program's state: which map is open, and the game on it.
+// The program's state: which county is open, and the game in each one that's been opened.
 import random
 import ./game { Game }
 import ./generator
 import ./level { Level }
+
+data County { level: Level, seed: u32 }
 
 // Each seed has its own county for every level, so a class that shares one gets the same maps.
 pub type App {
@@ -10,6 +12,8 @@ pub type App {
   pub readonly level: Level,
   pub readonly seed: u32,  // The open county's.
   pub game: Game,
+  // The games in the other counties. They're frozen because the App is copied for every key.
+  set_aside: Map<County, Frozen<Game>> = Map(),
   pub shows_help: Bool = false,
 }
 
@@ -40,9 +44,18 @@ pub fn App.another_county(edit self) {
   while @game.puzzle.voters == voters { @open(@level, @seed +% 1) }
 }
 
+fn App.county(self) -> County { County { level: @level, seed: @seed } }
+
+// Sets the open game aside, and takes up this county's where it was left.
 fn App.open(edit self, level: Level, seed: u32) {
+  @game.put_down()
+  @set_aside[@county()] = Frozen.of(@game)
+
   (@level, @seed) = (level, seed)
-  @game = Game(generator.generate(level, Int(seed)))
+  @game = match @set_aside.swap_remove(@county()) {
+    some(kept) => kept.value
+    none => Game(generator.generate(level, Int(seed)))
+  }
 }
 
 pub fn App.county_name(self) -> Text {

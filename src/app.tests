@@ -9,7 +9,7 @@ test "the maps run in order, and then begin again with the same seed" {
     state.next_map()
   }
 
-  expect state == App(:first_trade, 5)
+  expect state == App { ..App(:first_trade, 5), set_aside: state.set_aside }
 }
 
 test "going back gives the same county, and asking for another doesn't" {

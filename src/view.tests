@@ -143,6 +143,56 @@ test "another seed's county names the way back, in play and after a win, and sti
   expect not type_keys(edit state, "n").contains("go back")
 }
 
+// Trades two cells, each given as its row and column, counted from 1.
+fn trade_at(edit state: App, first: (Int, Int), second: (Int, Int)) -> Text {
+  cells = [first, second].map(((row, column)) => Size((row - 1) * state.level.width + column - 1))
+  trade_by_keys(edit state, Trade { first: cells[0], second: cells[1] })
+}
+
+fn is_on_first_map(state: App) -> Bool {
+  state.game.current == state.game.puzzle.start and state.game.history.is_empty()
+}
+
+test "a map comes back with its trades, which can still be undone" {
+  var state = App(:first_trade, 42)
+  _ = trade_at(edit state, (1, 3), (2, 2))
+  expect type_keys(edit state, each("np", "nnnnnnnn", "cnp")).contains("Trades 1,")
+  expect [2, 6].map(cell => "ABC".char_list()[state.game.current.owners[cell]]) == ['C', 'A']
+  expect type_keys(edit state, "u").contains("Trades 0,") and is_on_first_map(state)
+}
+
+test "a map comes back with its cursor and hint, but with no cell held" {
+  expect screen_after(">vh np") == screen_after(">vh")
+}
+
+test "each of a map's counties keeps its own trades" {
+  var state = App(:first_trade, 42)
+  _ = trade_at(edit state, (1, 3), (2, 2))
+  class_map = state.game.current
+  other = type_keys(edit state, "c")
+  expect other.contains("Ashridge County, seed 43") and other.contains("Trades 0,")
+  expect other.contains("n and p go back to seed 42.")
+  _ = trade_at(edit state, (2, 4), (3, 3))
+
+  expect top_line_after(edit state, "n") == "Map 2 of 8: Packing  Fernmont County, seed 42"
+  back = type_keys(edit state, "p")
+  expect back.contains("Wrenford County, seed 42") and back.contains("Trades 1,")
+  expect state.game.current == class_map
+
+  again = type_keys(edit state, "c")
+  expect again.contains("Ashridge County, seed 43") and again.contains("Trades 1,")
+  expect state.game.races().map(race => (race.gold, race.purple)) == [(12, 3), (3, 12), (3, 12)]
+  expect top_line_after(edit state, "c").ends_with("Stoneford County, seed 44")
+}
+
+test "a won county comes back on its win screen, and takes no trade or undo" {
+  var state = App(:first_trade, 42)
+  won = trade_at(edit state, (1, 4), (3, 4))
+  expect won.contains("You won in 1 trade.")
+  expect type_keys(edit state, each("np", "npu", "np ^^ ")) == won
+  expect type_keys(edit state, "r").contains("Trades 0,") and is_on_first_map(state)
+}
+
 test "the help fits the screen, and leaves the game as it was" {
   expect screen_after("?").contains("Press Space to play.") and not screen_after("?").contains("…")
   expect screen_after("> ?vn ") == screen_after("> ")
