@@ -22,7 +22,8 @@ and nothing is saved between runs.
 | arrows | Move the cursor |
 | Space or Enter | Pick up a cell, or trade the held cell for this one |
 | Esc | Put the cell down |
-| u, r | Undo a trade, or restart the map |
+| u | Undo a trade |
+| r | Restart this county. If it has trades and isn't won, r asks first, and y says yes |
 | h | Mark the next trade of a way to win |
 | n, p | Go to the next map or the previous one, with the seed that the run started with |
 | c | Open another county for this map alone |

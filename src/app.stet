@@ -14,6 +14,7 @@ pub type App {
   pub game: Game,
   // The games in the other counties. They're frozen because the App is copied for every key.
   set_aside: Map<County, Frozen<Game>> = Map(),
+  pub readonly asks_to_restart: Bool = false,
   pub shows_help: Bool = false,
 }
 
@@ -42,6 +43,18 @@ pub fn App.another_county(edit self) {
 
   voters = @game.puzzle.voters
   while @game.puzzle.voters == voters { @open(@level, @seed +% 1) }
+}
+
+// If there are trades to lose, this only asks. A won county's have done their job.
+pub fn App.request_restart(edit self) {
+  @asks_to_restart = not @game.history.is_empty() and not @game.is_won()
+  if not @asks_to_restart { @game.restart() }
+}
+
+// Ends the question, if there is one.
+pub fn App.answer_restart(edit self, is_yes: Bool) {
+  if @asks_to_restart and is_yes { @game.restart() }
+  @asks_to_restart = false
 }
 
 fn App.county(self) -> County { County { level: @level, seed: @seed } }

@@ -10,7 +10,7 @@ import ./plan { Trade, is_legal }
 
 const message_rows = 2
 
-pub fn show(edit played: Game, advice: Str, way_back: Text? = none) {
+pub fn show(edit played: Game, advice: Str, way_back: Text? = none, asks_to_restart: Bool = false) {
   ui.row(height: :fill, gap: 1, () => {
     ui.canvas((edit frame) => draw_map(edit frame, played))
     panel.show(played)
@@ -18,8 +18,12 @@ pub fn show(edit played: Game, advice: Str, way_back: Text? = none) {
 
   ui.label(advice, style: palette.advice)
   ui.column(height: :fixed(message_rows), () => {
-    style = if played.outcome is :refused(_) { palette.warning } else { palette.plain }
-    ui.text(message(played), style: style)
+    if asks_to_restart {
+      ui.text(restart_question(played), style: palette.warning)
+    } else {
+      style = if played.outcome is :refused(_) { palette.warning } else { palette.plain }
+      ui.text(message(played), style: style)
+    }
   })
 
   if way_back is some(notice) { ui.label(notice, style: palette.advice) }
@@ -95,6 +99,11 @@ fn marks(played: Game) -> List<Mark?> {
   }
 
   found
+}
+
+fn restart_question(played: Game) -> Text {
+  trades = played.history.size.with_noun("trade", "trades")
+  "Restart this county? You would lose {trades}.\nPress y to restart. Any other key cancels."
 }
 
 fn message(played: Game) -> Text {

@@ -38,14 +38,25 @@ fn show_help(edit state: App) {
 }
 
 fn show_map(edit state: App) {
+  // Every key answers the question about restarting, and then goes on to do its usual job.
+  ui.intercept_keys(event => {
+    state.answer_restart(is_yes: event is :key(:char('y'), :plain))
+    false
+  })
+
   header(state)
   if state.game.is_won() {
     win_view.show(state.game, lesson.takeaway(state.level), way_back(state))
   } else {
-    play_view.show(edit state.game, lesson.advice(state.level), way_back(state))
+    play_view.show(
+      edit state.game,
+      lesson.advice(state.level),
+      way_back(state),
+      state.asks_to_restart,
+    )
   }
 
-  if ui.is_pressed(:char('r')) { state.game.restart() }
+  if ui.is_pressed(:char('r')) { state.request_restart() }
   if ui.is_pressed(:char('n')) { state.next_map() }
   if ui.is_pressed(:char('p')) { state.previous_map() }
   if ui.is_pressed(:char('c')) { state.another_county() }
