@@ -2,7 +2,8 @@
 
 A terminal puzzle for civics students. Gold has well under half the vote in an invented county, and
 you trade cells between equal, connected districts until it holds the most seats anyway. A win shows
-the first and final maps together: the same voters, and different winners.
+the first and final maps together, with each district's race: the same voters, and different
+winners.
 
 There are eight maps, which grow from one trade to nine. Later ones change the goal: match seats to
 vote share, shut a party out, use a tie, or make every race close.
@@ -27,6 +28,7 @@ and nothing is saved between runs.
 | h | Mark the next trade of a way to win |
 | n, p | Go to the next map or the previous one, with the seed that the run started with |
 | c | Open another county for this map alone |
+| s | After a win, switch between the maps and their races, if they don't fit together |
 | ?, q | Show the rules, or quit |
 
 Each cell holds three voters, `●` for Gold and `○` for Purple. The held cell is marked `#`, the cells

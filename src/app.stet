@@ -15,6 +15,7 @@ pub type App {
   // The games in the other counties. They're frozen because the App is copied for every key.
   set_aside: Map<County, Frozen<Game>> = Map(),
   pub readonly asks_to_restart: Bool = false,
+  pub shows_races: Bool = false,  // A win opens on its maps, so leaving or restarting clears this.
   pub shows_help: Bool = false,
 }
 
@@ -48,7 +49,10 @@ pub fn App.another_county(edit self) {
 // If there are trades to lose, this only asks. A won county's have done their job.
 pub fn App.request_restart(edit self) {
   @asks_to_restart = not @game.history.is_empty() and not @game.is_won()
-  if not @asks_to_restart { @game.restart() }
+  if not @asks_to_restart {
+    @game.restart()
+    @shows_races = false
+  }
 }
 
 // Ends the question, if there is one.
@@ -64,7 +68,7 @@ fn App.open(edit self, level: Level, seed: u32) {
   @game.put_down()
   @set_aside[@county()] = Frozen.of(@game)
 
-  (@level, @seed) = (level, seed)
+  (@level, @seed, @shows_races) = (level, seed, false)
   @game = match @set_aside.swap_remove(@county()) {
     some(kept) => kept.value
     none => Game(generator.generate(level, Int(seed)))

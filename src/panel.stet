@@ -39,6 +39,12 @@ fn race_runs(race: Race) -> List<Run> {
   [
     Run { text: "█".repeat(gold_part), style: palette.party(:gold) },
     Run { text: "▒".repeat(bar_width - gold_part), style: palette.party(:purple) },
+  ] + result_runs(race)
+}
+
+// A race's votes and its winner, spaced so that they line up in a list.
+pub fn result_runs(race: Race) -> List<Run> {
+  [
     Run { text: " {"{race.gold}".pad_start(2)}–{"{race.purple}".pad_end(2)} " },
     Run { text: winner_name(race), style: palette.party(race.winner()) },
   ]

@@ -46,7 +46,7 @@ fn show_map(edit state: App) {
 
   header(state)
   if state.game.is_won() {
-    win_view.show(state.game, lesson.takeaway(state.level), way_back(state))
+    win_view.show(state.game, edit state.shows_races, lesson.takeaway(state.level), way_back(state))
   } else {
     play_view.show(
       edit state.game,

@@ -2,10 +2,12 @@ import ./plan { Trade }
 import ./sketches { make_trade, three_row_puzzle }
 
 fn screen_after(trades: [(Size, Size)]) -> Text {
-  var played = Game(three_row_puzzle()), session = ui.Session.new((80, 12))
+  var played = Game(three_row_puzzle()), session = ui.Session.new((80, 14)), shows_races = false
   for (first, second) in trades { make_trade(edit played, Trade { first, second }) }
   session
-    .render((edit provider) => with ui.View = edit provider { show(played, "So there.") })
+    .render((edit provider) => with ui.View = edit provider {
+      show(played, edit shows_races, "So there.")
+    })
     .text()
 }
 
@@ -19,6 +21,8 @@ test "the first map is on the left, and the final one on the right" {
         ┣━━━━━━━━━━━━━━━━━━━━━━━━━━━━━┫         ┣━━━━━━━━━━━━━━━━━━━━━━━┻━━━━━┫
         ┃ ○○○   ○○○ C ○○○   ○○○   ○○○ ┃         ┃ ○○○   ○○○ C ○○○   ○○○   ○○○ ┃
         ┗━━━━━━━━━━━━━━━━━━━━━━━━━━━━━┛         ┗━━━━━━━━━━━━━━━━━━━━━━━━━━━━━┛
+        A 12–3  Gold     B  6–9  Purple         A  9–6  Gold     B  9–6  Gold
+        C  0–15 Purple                          C  0–15 Purple
     You won in 1 trade. Par is 1.
     Same voters, different winners. Both maps vote Gold 40% Purple 60%
     So there.
