@@ -13,11 +13,12 @@ const story = [
 ]
 
 const keys = [
-  "arrows  move the cursor                  r  restart this map",
-  "Space   pick up a cell, or trade for it  n  next map",
-  "Esc     put the cell down                p  previous map",
-  "u       undo a trade                     c  another county for this map",
-  "h       hint                             q  quit",
+  "arrows  move the cursor                  r  restart this county (y confirms)",
+  "Space   pick up a cell, or trade for it  n  next map, with the starting seed",
+  "Esc     put the cell down                p  previous map, with that seed",
+  "u       undo a trade                     c  another county for this map only",
+  "h       hint                             s  after a win, races or maps",
+  "q       quit. Until then, every county stays as you left it.",
 ]
 
 pub fn show() {

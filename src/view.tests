@@ -406,6 +406,18 @@ test "the help fits the screen, and leaves the game as it was" {
   expect screen_after("> ?vn ") == screen_after("> ")
 }
 
+test "the help names the keys that keep and drop trades" {
+  expect screen_after("?").contains(
+    each(
+      "r  restart this county (y confirms)",
+      "n  next map, with the starting seed",
+      "c  another county for this map only",
+      "s  after a win",
+      "every county stays as you left it.",
+    )
+  )
+}
+
 test "no keys at all can spoil the screen" (choices: List<u8>) {
   var state = App(:first_trade, 1), session = ui.Session.new((min_columns, min_rows))
   _ = render(edit session, edit state)
