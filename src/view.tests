@@ -1,7 +1,10 @@
 // A Session runs the view with no terminal.
 import ./election { GoldVotes, count_races, count_seats }
+import ./generator
 import ./plan { Plan, Trade }
+import ./puzzle { Puzzle }
 import ./sketches { with_arrows }
+import ./solver
 
 fn render(edit session: ui.Session, edit state: App) -> Text {
   session.render((edit provider) => with ui.View = edit provider { show(edit state) }).text()
@@ -447,4 +450,89 @@ test "the terminal can be resized during play and after a win" (
 
   session.resize((min_columns, min_rows))
   expect render(edit session, edit state) == first_screen
+}
+
+// The rules for moving between counties and restarting them, written from NOTES.md and not from
+// src/app. It remembers each county as just a list of trades.
+type Model {
+  run_seed: u32,
+  map: Int = 1,
+  seed: u32,
+  trades: Map<(Int, u32), List<Trade>> = Map(),
+  is_asking: Bool = false,
+}
+
+fn Model.puzzle(self) -> Puzzle { generator.generate(Level.all[@map - 1], Int(@seed)) }
+
+fn Model.made(self) -> List<Trade> { @trades.get((@map, @seed)) else [] }
+
+fn Model.press(edit self, key: Str, is_won: Bool) {
+  was_asking = replace(edit @is_asking, false)
+  match key {
+    "n" => (@map, @seed) = (@map % 8 + 1, @run_seed)
+    "p" if @map > 1 => (@map, @seed) = (@map - 1, @run_seed)
+    "c" => {
+      voters = @puzzle().voters
+      while @puzzle().voters == voters { @seed = @seed +% 1 }
+    }
+    "u" if not is_won => _ = @trades.get_or_insert((@map, @seed), []).pop()
+    "r" if not is_won and not @made().is_empty() => @is_asking = true
+    "r" => @trades[(@map, @seed)] = []
+    "y" if was_asking => @trades[(@map, @seed)] = []
+    else => {}
+  }
+}
+
+type Step = trade(u8) | follow_route | n | p | c | u | r | y | r_then_y | other(u8)
+type Steps = List<Step> where it.size <= 30
+
+fn take_step(edit state: App, edit model: Model, step: Step) {
+  keys: List<Text> = match step {
+    :trade(_) | :follow_route => ["\x1b"]
+    :n => ["n"]
+    :p => ["p"]
+    :c => ["c"]
+    :u => ["u"]
+    :r => ["r"]
+    :y => ["y"]
+    :r_then_y => ["r", "y"]
+    :other(choice) => [["h", "s", "x", ">", "??"][choice % 5]]
+  }
+
+  for key in keys {
+    model.press(key, state.game.is_won())
+    _ = type_keys(edit state, key)
+  }
+
+  if state.game.is_won() { return }
+  trade = match step {
+    :trade(choice) => {
+      districts = state.game.current
+      legal = solver.border_trades(districts).filter(trade => districts.after(trade) is not none)
+      legal[choice % legal.size]
+    }
+    :follow_route => state.game.route[0]
+    else => return
+  }
+
+  model.trades.get_or_insert((model.map, model.seed), []).push(trade)
+  _ = trade_by_keys(edit state, trade)
+}
+
+test "after any keys, each county has just the trades that the model kept for it" (
+  wraps_around: Bool,
+  steps: Steps,
+) {
+  set_time_limit(120s)
+  seed: u32 = if wraps_around { u32.max_value() } else { 4674 }
+  var state = App(:first_trade, seed), model = Model { run_seed: seed, seed }
+  for step in steps {
+    take_step(edit state, edit model, step)
+    expect state.game.puzzle == model.puzzle() and state.game.history == model.made()
+
+    screen = type_keys(edit state, "")
+    expect screen.starts_with("Map {model.map} ") and screen.lines()[0].ends_with(" {model.seed}")
+    expect screen.contains("go back to seed {seed}.") == (model.seed != seed)
+    expect screen.contains(question) == model.is_asking
+  }
 }
