@@ -3,6 +3,7 @@ import random
 import ./game { Game }
 import ./generator
 import ./level { Level }
+import ./plan { Trade }
 
 data County { level: Level, seed: u32 }
 
@@ -18,12 +19,36 @@ pub type App {
   pub shows_races: Bool = false,  // A win opens on its maps, so leaving or restarting clears this.
   pub shows_help: Bool = false,
 }
+  claim every method { @run_seed == old @run_seed }
+
+  // No cell is held in a county that's been left.
+  claim every _, kept in @set_aside { kept.held is none }
+
+// The trades that stand in a county, whether it's open, set aside or not yet seen.
+spec fn App.trades_in(self, county: County) -> [Trade] {
+  if county == @county() { return @game.history }
+  if @set_aside.get(county) is some(kept) { kept.history } else { [] }
+}
+
+// Whether every game is on the puzzle of the county that it's kept for.
+spec fn App.has_right_puzzles(self) -> Bool {
+  @game.puzzle == generator.generate(@level, Int(@seed)) and every county, kept in @set_aside {
+    kept.puzzle == generator.generate(county.level, Int(county.seed))
+  }
+}
+
+// Whether every county has the trades and the puzzle that it had. Those two fix its districts.
+spec fn keeps_every_county(before: App, after: App) -> Bool {
+  (every county: County { after.trades_in(county) == before.trades_in(county) })
+    and if before.has_right_puzzles() { after.has_right_puzzles() }
+}
 
 const name_starts = ["Ash", "Bram", "Cold", "Elder", "Fern", "Har", "Mill", "Oak", "Stone", "Wren"]
 const name_ends = ["brook", "bury", "dale", "field", "ford", "haven", "mont", "ridge", "wick"]
 
 pub fn App.new(level: Level, seed: u32) -> App {
-  claim result.level == level and result.seed == seed
+  claim result.level == level and result.seed == seed and result.run_seed == seed
+  claim result.has_right_puzzles()
   claim result.game.puzzle == generator.generate(level, Int(seed))
 
   App { run_seed: seed, level, seed, game: Game(generator.generate(level, Int(seed))) }
@@ -31,16 +56,28 @@ pub fn App.new(level: Level, seed: u32) -> App {
 
 // After the last map comes the first again.
 pub fn App.next_map(edit self) {
+  claim @level.number() == (old @level).number() % Level.all.size + 1 and @seed == @run_seed
+  claim keeps_every_county(old self, self) and @game.held is none
+
   @open(Level.numbered(@level.number() + 1) else Level.all[0], @run_seed)
 }
 
 pub fn App.previous_map(edit self) {
+  claim if (old @level).number() == 1 {
+    identical(self, old self)
+  } else {
+    @level.number() == (old @level).number() - 1 and @seed == @run_seed and @game.held is none
+  }
+
+  claim keeps_every_county(old self, self)
+
   if Level.numbered(@level.number() - 1) is some(previous) { @open(previous, @run_seed) }
 }
 
 // A small map has few counties, so the next seed may put the voters just where they are now.
 pub fn App.another_county(edit self) {
   claim @level == old @level and @game.puzzle.voters != old @game.puzzle.voters
+  claim keeps_every_county(old self, self) and @game.held is none
 
   voters = @game.puzzle.voters
   while @game.puzzle.voters == voters { @open(@level, @seed +% 1) }
@@ -48,6 +85,10 @@ pub fn App.another_county(edit self) {
 
 // If there are trades to lose, this only asks. A won county's have done their job.
 pub fn App.request_restart(edit self) {
+  claim @asks_to_restart == (not (old @game.history).is_empty() and not (old @game).is_won())
+  claim @game == if @asks_to_restart { old @game } else { Game(old @game.puzzle) }
+  claim @county() == (old self).county() and identical(@set_aside, old @set_aside)
+
   @asks_to_restart = not @game.history.is_empty() and not @game.is_won()
   if not @asks_to_restart {
     @game.restart()
@@ -57,6 +98,9 @@ pub fn App.request_restart(edit self) {
 
 // Ends the question, if there is one.
 pub fn App.answer_restart(edit self, is_yes: Bool) {
+  claim @game == if old @asks_to_restart and is_yes { Game(old @game.puzzle) } else { old @game }
+  claim identical(self, App { ..old self, game: @game, asks_to_restart: false })
+
   if @asks_to_restart and is_yes { @game.restart() }
   @asks_to_restart = false
 }
@@ -65,6 +109,9 @@ fn App.county(self) -> County { County { level: @level, seed: @seed } }
 
 // Sets the open game aside, and takes up this county's where it was left.
 fn App.open(edit self, level: Level, seed: u32) {
+  claim @level == level and @seed == seed
+  claim keeps_every_county(old self, self) and @game.held is none
+
   @game.put_down()
   @set_aside[@county()] = Frozen.of(@game)
 
