@@ -38,6 +38,12 @@ fn main() {
   wait_for(terminal, edit screen, "You can win in at most 9 trades")
   terminal.add("\x1b[B ".bytes)
   wait_for(terminal, edit screen, "#")
+
+  // Every county that's opened is kept, and a held key opens many.
+  terminal.add("n{"c".repeat(2000)}".bytes)
+  wait_for(terminal, edit screen, "n and p go back to seed")
+  terminal.add("n".bytes)
+  wait_for(terminal, edit screen, "Map 2 of 8")
   terminal.add("q".bytes)
 
   // Read to the end, since it can't end while the terminal's buffer is full.
