@@ -56,6 +56,12 @@ that it can be traded for `+`, a hint `?`, and the cells that a refused trade wo
   leaves one trade fewer on that way, and asking again never adds any.
 - Asking for another county never gives the same voters in the same places. Each is checked as it's
   made, and skipped if it's a repeat.
+- Going to another map or county leaves every county with its own puzzle and the trades that it had,
+  and no cell is held on arrival.
+- The next map and the previous one always open with the seed that the run started with. The first
+  map comes after the last, and going back from the first changes nothing.
+- A restart asks first exactly when the county has trades and isn't won, and then only a yes drops
+  them. It changes no other county.
 - The size that's chosen for a map's cells fits the space, with room for their voters and marks if
   that space has it.
 
@@ -69,9 +75,12 @@ checked as the program runs.
 - That the generator soon finds a puzzle, with the level's size, first seats and share of the vote.
 - That a seed keeps its counties. Those of four seeds, on every map, are in src/golden.
 - That the goal in words is the goal that wins, on every count that each map's voters could give.
-- The keys, including that a won map takes no undo.
+- The keys, including that a won map takes no undo, and that every key but y withdraws the question
+  about restarting. Random keys are checked against a model of each county's trades.
+- That a county comes back with its cursor and its hint.
 - All that's drawn. Borders, colors, voters, marks and races are read back from the screen after
-  random trades.
+  random trades. The win screen's races come from the proved count, but that each is drawn with the
+  right map is only tested, against a separate count, on every map at 54 sizes of terminal.
 
 ## The code
 
@@ -80,6 +89,6 @@ checked as the program runs.
 | grid, pieces, plan, election, goal, puzzle | The rules |
 | replay | What it means to play a list of trades, for the proofs |
 | level, generator, solver | Inventing counties that can be won |
-| game, app | The state of play |
+| game, app | The state of play, in one county and in the whole run |
 | view, play_view, win_view, help_view | The screens and their keys |
 | map_view, panel, palette, lesson | Their parts, colors and words |
