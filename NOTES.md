@@ -19,6 +19,11 @@ None.
    do in one county changes another. A county is a map number and a seed.
 9. Whatever I've pressed, n and p only ever open counties of the seed that the run started with.
 10. The races on the win screen are the true counts of the two maps that it shows.
+11. With a save file, every trade, hint count and win that I last saw is there next time, however
+    the program ended, unless the screen said that it wasn't saved.
+12. Nothing that I press lowers a county's hints or worsens its best win.
+13. Every reported win is reached by legal trades from that county's first map, and its figures are
+    the true counts.
 
 ## Other rules
 - "The most seats" means more than the other party, which needn't be over half if there's a tie.
@@ -34,12 +39,12 @@ None.
 - A won map takes no more trades or undos until it's restarted.
 - A hint's number of trades is an upper limit, so it says "at most", unless the number is 1.
 - Any map can be skipped. A county comes back as it was left, with its cursor and any hint, but with
-  no cell held. A won one comes back on its win screen. Nothing is saved between runs, and q quits
-  without asking.
+  no cell held. A won one comes back on its win screen. q quits without asking.
 - On a county that has trades and isn't won, r asks first, and says how many trades would go. Then y
   restarts that county alone. Any other key, even a capital Y, withdraws the question and does its
   usual job. Otherwise r restarts at once, and y does nothing.
-- After map 8, n opens map 1. On map 1, p does nothing, even in a county of another seed.
+- After map 8, n opens map 1. On map 1, p opens map 1 of the run's seed, and does nothing if that's
+  open already.
 - c changes the open map's county alone. It counts on from that county's seed, to the next one that
   puts this map's voters somewhere else.
 - The top line shows the open county's seed. If that isn't the run's seed, the screen also says that
@@ -48,3 +53,40 @@ None.
   opens on the maps. Where the races don't fit with them, s switches between maps and races.
 - A terminal that's too small shows only a request to enlarge it, and the game waits as it was,
   along with any question.
+
+### The record
+- h counts as one hint when it marks a trade, unless one is marked already. A trade, an undo, a
+  restart or starting the program again takes the mark away, so the next h counts.
+- A win's hints are all those taken in that county until then, and the win screen gives their number.
+- The best win has the fewest hints, then the fewest trades, and then is the earliest. Its trades are
+  those that stood when it was won, so undone ones don't count.
+
+### Saving
+- `--save` starts afresh on a file that's missing or empty. Otherwise it goes on, after the help, in
+  the county that was open, with every county's trades and record, but no cursor or marked hint.
+- `--map` opens that map with the run's seed. A `--seed` other than the file's is refused, and the
+  refusal names the file's.
+- The file is saved as the game starts, and after each change, before the screen shows that change.
+  The help says whether work is being saved.
+- A second game on a file that's in use is refused, by whatever path or symbolic link it's named.
+- If a save fails during play, the game goes on, and every screen says that the work isn't saved until
+  it is. The help gives the reason. Each later change tries again, and so does leaving, by q, Ctrl-C
+  or a signal, which says so and exits nonzero if it still fails.
+- A file that's deleted during play is written again at the next change. If another file has taken
+  its place, with something else in it, that's left alone and the save fails.
+- A file is refused if it can't be read, created or saved, isn't a regular file, isn't a whole save,
+  or holds an illegal trade or a false win. A trade after a win is illegal, and a best win is false
+  if it has more hints than its county, or is worse than the win on that county's map. Every refusal
+  gives its reason, exits nonzero and leaves the file untouched.
+
+### The report
+- `--report` takes no other option, needs no terminal, changes nothing, and works while a game has
+  the file. It refuses a missing or empty file. It's at most 80 columns wide.
+- It gives the run's seed, and how many of that seed's eight maps have been won. Those eight follow in
+  order, and then any other county with a trade, hint or win, by map and then seed.
+- A county shows its best win, or else its trades and hints so far. With none of those it's "not
+  started", even if it was opened, or had trades that were undone.
+- A party wastes all its votes in a district that it loses or ties. Where it wins, it wastes those
+  beyond the smallest majority, such as 8 of 15 or 10 of 18.
+- The efficiency gap is the difference in wasted votes, as a share of all votes, to the nearest
+  percent, halves up. It favors the party that wasted fewer, or neither.
