@@ -62,16 +62,19 @@ pub fn App.next_map(edit self) {
   @open(Level.numbered(@level.number() + 1) else Level.all[0], @run_seed)
 }
 
+// Nothing comes before the first map, so from there this only goes back to the run's seed.
 pub fn App.previous_map(edit self) {
-  claim if (old @level).number() == 1 {
+  claim @level.number() == max((old @level).number() - 1, 1) and @seed == @run_seed
+  claim if @county() == (old self).county() {
     identical(self, old self)
   } else {
-    @level.number() == (old @level).number() - 1 and @seed == @run_seed and @game.held is none
+    @game.held is none
   }
 
   claim keeps_every_county(old self, self)
 
-  if Level.numbered(@level.number() - 1) is some(previous) { @open(previous, @run_seed) }
+  previous = Level.numbered(@level.number() - 1) else @level
+  if previous != @level or @seed != @run_seed { @open(previous, @run_seed) }
 }
 
 // A small map has few counties, so the next seed may put the voters just where they are now.

@@ -114,9 +114,9 @@ test "c changes one map's seed, and n and p go back to the run's" {
   expect top_line_after(edit state, "ccp").ends_with("seed 4674") and state.level == :first_trade
 }
 
-test "on the first map p does nothing, whatever its seed" {
-  keys = each("> ", "c> ")
-  expect screen_after("{keys}p") == screen_after(keys)
+test "on the first map p goes back to the run's seed, and does nothing if it's there" {
+  expect screen_after("> p") == screen_after("> ")
+  expect screen_after(">c> p") == screen_after(">")
 }
 
 fn trade_by_keys(edit state: App, trade: Trade) -> Text {
@@ -470,7 +470,7 @@ fn Model.press(edit self, key: Str, is_won: Bool) {
   was_asking = replace(edit @is_asking, false)
   match key {
     "n" => (@map, @seed) = (@map % 8 + 1, @run_seed)
-    "p" if @map > 1 => (@map, @seed) = (@map - 1, @run_seed)
+    "p" => (@map, @seed) = (max(@map - 1, 1), @run_seed)
     "c" => {
       voters = @puzzle().voters
       while @puzzle().voters == voters { @seed = @seed +% 1 }
