@@ -4,6 +4,7 @@ import ./game { Game }
 import ./generator
 import ./level { Level }
 import ./plan { Trade }
+import ./record { Record, blank_record }
 
 data County { level: Level, seed: u32 }
 
@@ -30,6 +31,11 @@ spec fn App.trades_in(self, county: County) -> [Trade] {
   if @set_aside.get(county) is some(kept) { kept.history } else { [] }
 }
 
+spec fn App.record_in(self, county: County) -> Record {
+  if county == @county() { return @game.record }
+  if @set_aside.get(county) is some(kept) { kept.record } else { blank_record }
+}
+
 // Whether every game is on the puzzle of the county that it's kept for.
 spec fn App.has_right_puzzles(self) -> Bool {
   @game.puzzle == generator.generate(@level, Int(@seed)) and every county, kept in @set_aside {
@@ -37,9 +43,10 @@ spec fn App.has_right_puzzles(self) -> Bool {
   }
 }
 
-// Whether every county has the trades and the puzzle that it had. Those two fix its districts.
+// Whether every county has the trades, record and puzzle that it had. Those fix its districts.
 spec fn keeps_every_county(before: App, after: App) -> Bool {
   (every county: County { after.trades_in(county) == before.trades_in(county) })
+    and (every county: County { after.record_in(county) == before.record_in(county) })
     and if before.has_right_puzzles() { after.has_right_puzzles() }
 }
 
@@ -89,7 +96,7 @@ pub fn App.another_county(edit self) {
 // If there are trades to lose, this only asks. A won county's have done their job.
 pub fn App.request_restart(edit self) {
   claim @asks_to_restart == (not (old @game.history).is_empty() and not (old @game).is_won())
-  claim @game == if @asks_to_restart { old @game } else { Game(old @game.puzzle) }
+  claim @game == if @asks_to_restart { old @game } else { (old @game).restarted() }
   claim @county() == (old self).county() and identical(@set_aside, old @set_aside)
 
   @asks_to_restart = not @game.history.is_empty() and not @game.is_won()
@@ -101,7 +108,7 @@ pub fn App.request_restart(edit self) {
 
 // Ends the question, if there is one.
 pub fn App.answer_restart(edit self, is_yes: Bool) {
-  claim @game == if old @asks_to_restart and is_yes { Game(old @game.puzzle) } else { old @game }
+  claim @game == if old @asks_to_restart and is_yes { (old @game).restarted() } else { old @game }
   claim identical(self, App { ..old self, game: @game, asks_to_restart: false })
 
   if @asks_to_restart and is_yes { @game.restart() }

@@ -5,6 +5,7 @@ import ./grid { Grid, all_connected }
 import ./pieces { lists_stranded }
 import ./plan { Plan, Trade, is_legal, swapped }
 import ./puzzle { Puzzle, is_way_to_win }
+import ./record { Record, Win, blank_record, is_better, keeps_record }
 import ./replay { replay_in_parts, replayed, trade_undoes_itself }
 import ./solver
 
@@ -23,6 +24,7 @@ pub type Game {
   // where the solver finds nothing.
   pub readonly route: List<Trade>,
   pub readonly hint: Trade? = none,
+  pub readonly record: Record = blank_record,
 }
   claim @current.grid == @puzzle.start.grid
   claim @current.district_count == @puzzle.start.district_count
@@ -51,6 +53,13 @@ pub type Game {
   // Playing never changes the voters, the goal or the first map.
   claim every method { @puzzle == old @puzzle }
 
+  // The best win is a true one, and playing never lowers the hints or worsens that win.
+  claim if @record.best is some(best) {
+    is_way_to_win(@puzzle.start, @puzzle.voters, @puzzle.goal, best.trades)
+      and best.hints <= @record.hints
+  }
+  claim every method { keeps_record(old @record, @record) }
+
 // The true count of this puzzle's voters, if `owners` gave the district of each cell.
 spec fn Game.count_for(self, owners: [Size]) -> [Race] {
   races_of(@puzzle.start.grid, owners, @puzzle.start.district_count, @puzzle.voters)
@@ -58,6 +67,7 @@ spec fn Game.count_for(self, owners: [Size]) -> [Race] {
 
 pub fn Game.new(take puzzle: Puzzle) -> Game {
   claim result.puzzle == puzzle and result.current == puzzle.start and result.history.is_empty()
+  claim result.record == blank_record
 
   Game { current: puzzle.start, route: puzzle.solution, puzzle }
 }
@@ -125,6 +135,18 @@ pub fn Game.pick(edit self) {
     @route.size == old @route.size - 1
   }
 
+  // A win becomes the best unless there's one as good, and nothing else changes the record.
+  claim @record.hints == old @record.hints
+  claim if @is_won()
+      and not (old self).is_won()
+      and (old @record.best is none
+        or (old @record.best is some(was)
+          and is_better(Win { trades: @history, hints: @record.hints }, was))) {
+    @record.best == Win { trades: @history, hints: @record.hints }
+  } else {
+    @record.best == old @record.best
+  }
+
   if @is_won() { return }
   @outcome = :nothing
   first = @held else {
@@ -152,6 +174,7 @@ pub fn Game.pick(edit self) {
   @hint = none
   @held = none
   @outcome = :traded
+  if @is_won() { @record.add_win(@history) }
 }
 
 pub fn Game.put_down(edit self) {
@@ -166,6 +189,7 @@ pub fn Game.undo(edit self) {
 
   // It takes back just the last trade, if there is one.
   claim @history == (old @history)[..max(old @history.size - 1, 0)]
+  claim @record == old @record
 
   @held = none
   trade = @history.pop() else {
@@ -186,10 +210,12 @@ pub fn Game.undo(edit self) {
 }
 
 pub fn Game.restart(edit self) {
-  claim @current == @puzzle.start and @history.is_empty()
+  claim @current == @puzzle.start and @history.is_empty() and @record == old @record
 
-  self = Game(@puzzle)
+  self = Game { ..Game(@puzzle), record: @record }
 }
+
+pub spec fn Game.restarted(self) -> Game { Game { ..Game(@puzzle), record: @record } }
 
 // Returns the races as they'd be if the held cell were traded for the one under the cursor.
 pub fn Game.preview(self) -> List<Race>? {
@@ -212,7 +238,12 @@ pub fn Game.ask_for_hint(edit self) {
   claim @is_won() or @hint is not none
   claim @route.size <= old @route.size
 
+  // It counts when it marks a trade, unless one is marked already.
+  claim @record.hints == old @record.hints + if old @hint is none and not @is_won() { 1 } else { 0 }
+  claim @record.best == old @record.best
+
   if @is_won() { return }
+  if @hint is none { @record.hints += 1 }
   @put_down()
   if solver.solve(@current, @puzzle.voters, @puzzle.goal, @route.size - 1) is some(shorter) {
     @route = shorter

@@ -79,6 +79,54 @@ test "a hint stays while the cursor moves, and goes after a trade" {
   expect played.hint is none
 }
 
+test "a hint counts unless one is marked already, and undo and restart keep the count" {
+  var played = after_picking([])
+  for _ in 0..2 { played.ask_for_hint() }
+  played.undo()  // There's nothing to undo, so the mark stays.
+  played.ask_for_hint()
+  expect played.record.hints == 1
+
+  for cell in [4, 5] { played.pick_at(cell) }
+  played.ask_for_hint()
+  played.undo()
+  expect played.record.hints == 2
+  played.ask_for_hint()
+  played.restart()
+  expect played.record.hints == 3
+}
+
+test "a won map gives no hint, and counts none" {
+  var played = after_picking([0, 9])
+  played.ask_for_hint()
+  expect played.record.hints == 0
+}
+
+// Restarts, picks these cells, which have to win, and returns the best win's trades and hints.
+fn Game.best_after(edit self, cells: [Size]) -> (List<Size>, Size) {
+  @restart()
+  for cell in cells { @pick_at(cell) }
+  expect @is_won()
+  best = @record.best else panic("the win wasn't recorded")
+  (best.trades.flat_map(trade => [trade.first, trade.second]), best.hints)
+}
+
+test "the best win has the fewest hints, then the fewest trades, and then is the earliest" {
+  var played = after_picking([])
+  expect played.best_after([4, 5, 4, 5, 4, 5, 4, 5, 0, 9]).0.size == 10
+  expect played.best_after([4, 5, 4, 5, 0, 9]) == ([4, 5, 4, 5, 0, 9], 0)
+  expect played.best_after([5, 4, 5, 4, 9, 0]) == ([4, 5, 4, 5, 0, 9], 0)
+
+  played.restart()
+  played.ask_for_hint()
+  expect played.best_after([0, 9]) == ([4, 5, 4, 5, 0, 9], 0)
+}
+
+test "a win's hints include those from before a restart" {
+  var played = after_picking([])
+  played.ask_for_hint()
+  expect played.best_after([0, 9]) == ([0, 9], 1)
+}
+
 type Step = trade(u8) | pick(u8) | undo | hint
 
 fn Game.take_step(edit self, step: Step) {

@@ -14,6 +14,7 @@ type Layout = races_under | races_beside | map_only | races_only
 const footer_rows = 4
 const race_width = "A 10–14 Purple".char_count()
 const race_gap = 3
+const notice_gap = 2
 
 // `shows_races` chooses between the maps and the races, if there's no room for both.
 pub fn show(played: Game, edit shows_races: Bool, takeaway: Str, way_back: Text? = none) {
@@ -31,7 +32,7 @@ pub fn show(played: Game, edit shows_races: Bool, takeaway: Str, way_back: Text?
       }
     })
 
-    show_footer(played, layout, takeaway, way_back)
+    show_footer(played, layout, takeaway, way_back, columns)
     if together is none and ui.is_pressed(:char('s')) { shows_races = not shows_races }
   })
 }
@@ -51,10 +52,10 @@ fn layout_for_both(districts: Plan, columns: Int, rows: Int) -> Layout? {
 
 fn races_per_line(columns: Int) -> Int { (columns + race_gap) / (race_width + race_gap) }
 
-fn show_footer(played: Game, layout: Layout, takeaway: Str, way_back: Text?) {
-  trades = played.history.size.with_noun("trade", "trades")
-  ui.row(gap: 2, () => {
-    ui.label("You won in {trades}. Par is {played.puzzle.solution.size}.", style: palette.strong)
+fn show_footer(played: Game, layout: Layout, takeaway: Str, way_back: Text?, columns: Int) {
+  room = if way_back is some(notice) { columns - notice.size - notice_gap } else { columns }
+  ui.row(gap: notice_gap, () => {
+    ui.label(score(played, room), style: palette.strong)
 
     // On the smallest terminal, the tallest maps leave this no row of its own.
     if way_back is some(notice) { ui.label(notice, style: palette.advice) }
@@ -67,6 +68,15 @@ fn show_footer(played: Game, layout: Layout, takeaway: Str, way_back: Text?) {
     Run { text: switch_key(layout), style: palette.strong },
     Run { text: "n next map  c another county  r play again  q quit", style: palette.faint },
   ])
+}
+
+// It's said more briefly if it would take more than `room` columns.
+fn score(played: Game, room: Int) -> Text {
+  trades = played.history.size.with_noun("trade", "trades")
+  hints = played.record.hints.with_noun("hint", "hints")
+  par = played.puzzle.solution.size
+  in_full = "You won in {trades}. Par is {par}. You took {hints}."
+  if in_full.size <= room { in_full } else { "You won in {trades}, {hints}, par {par}" }
 }
 
 table switch_key(layout: Layout) -> Str {
