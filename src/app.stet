@@ -1,12 +1,11 @@
 // The program's state: which county is open, and the game in each one that's been opened.
 import random
-import ./game { Game }
+import ./game { Flaw, Game }
 import ./generator
 import ./level { Level }
-import ./plan { Trade }
-import ./record { Record, blank_record }
+import ./progress { County, Progress, Work, no_work }
 
-data County { level: Level, seed: u32 }
+pub data FlawedCounty { county: County, flaw: Flaw }
 
 // Each seed has its own county for every level, so a class that shares one gets the same maps.
 pub type App {
@@ -22,18 +21,14 @@ pub type App {
 }
   claim every method { @run_seed == old @run_seed }
 
-  // No cell is held in a county that's been left.
+  // The open county isn't also set aside, and no cell is held in one that is.
+  claim not @set_aside.has(County { level: @level, seed: @seed })
   claim every _, kept in @set_aside { kept.held is none }
 
-// The trades that stand in a county, whether it's open, set aside or not yet seen.
-spec fn App.trades_in(self, county: County) -> [Trade] {
-  if county == @county() { return @game.history }
-  if @set_aside.get(county) is some(kept) { kept.history } else { [] }
-}
-
-spec fn App.record_in(self, county: County) -> Record {
-  if county == @county() { return @game.record }
-  if @set_aside.get(county) is some(kept) { kept.record } else { blank_record }
+// A county's trades and record, whether it's open, set aside or not yet seen.
+spec fn App.work_in(self, county: County) -> Work {
+  if county == @county() { return @game.work() }
+  if @set_aside.get(county) is some(kept) { kept.work() } else { no_work }
 }
 
 // Whether every game is on the puzzle of the county that it's kept for.
@@ -45,8 +40,7 @@ spec fn App.has_right_puzzles(self) -> Bool {
 
 // Whether every county has the trades, record and puzzle that it had. Those fix its districts.
 spec fn keeps_every_county(before: App, after: App) -> Bool {
-  (every county: County { after.trades_in(county) == before.trades_in(county) })
-    and (every county: County { after.record_in(county) == before.record_in(county) })
+  (every county: County { after.work_in(county) == before.work_in(county) })
     and if before.has_right_puzzles() { after.has_right_puzzles() }
 }
 
@@ -59,6 +53,45 @@ pub fn App.new(level: Level, seed: u32) -> App {
   claim result.game.puzzle == generator.generate(level, Int(seed))
 
   App { run_seed: seed, level, seed, game: Game(generator.generate(level, Int(seed))) }
+}
+
+// Goes on with an earlier run, unless some of its work can't have come from playing.
+pub fn App.resume(saved: Progress) -> App {
+  claim if succeeds {
+    result.run_seed == saved.run_seed
+      and result.county() == saved.open
+      and result.has_right_puzzles()
+      and every county: County { result.work_in(county) == saved.work_in(county) }
+  }
+
+  var set_aside = Map<County, Frozen<Game>>()
+  for county, work in saved.counties {
+    if county != saved.open { set_aside[county] = Frozen.of(resume_game(county, work)) }
+  }
+
+  County { level, seed } = saved.open
+  game = resume_game(saved.open, saved.counties.get(saved.open) else no_work)
+  App { run_seed: saved.run_seed, level, seed, game, set_aside }
+}
+
+fn resume_game(county: County, work: Work) -> Game {
+  Game.resume(generator.generate(county.level, Int(county.seed)), work) catch flaw {
+    fail FlawedCounty { county, flaw }
+  }
+}
+
+pub fn App.progress(self) -> Progress {
+  claim result.run_seed == @run_seed and result.open == @county()
+  claim every county: County { result.work_in(county) == @work_in(county) }
+  claim every _, work in result.counties { work != no_work }
+
+  var counties = Map<County, Work>()
+  for county, kept in @set_aside {
+    if kept.work() != no_work { counties[county] = kept.work() }
+  }
+
+  if @game.work() != no_work { counties[@county()] = @game.work() }
+  Progress { run_seed: @run_seed, open: @county(), counties }
 }
 
 // After the last map comes the first again.

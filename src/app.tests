@@ -1,4 +1,5 @@
-import ./sketches { sketch_of }
+import ./plan { Trade }
+import ./sketches { make_trade, sketch_of }
 
 test "the maps run in order, and then begin again with the same seed" {
   var state = App(:first_trade, 5)
@@ -36,6 +37,32 @@ test "a county isn't offered again as a new one, even if the next seed repeats i
   // The seed on the screen is still the one that gives this county.
   expect state.level == :first_trade and state.seed == repeated_seed + 2
   expect state.game == App(:first_trade, repeated_seed + 2).game
+}
+
+test "a run is resumed in the open county, with the work of each one that has any" {
+  var state = App(:first_trade, 42)
+  make_trade(edit state.game, Trade { first: 2, second: 6 })
+  state.next_map()
+  state.game.ask_for_hint()
+  state.next_map()
+  state.another_county()
+  saved = state.progress()
+  expect saved.counties.keys().map(county => county.level) == [:first_trade, :pack]
+
+  var resumed = App.resume(saved)
+  expect resumed.progress() == saved and resumed.game == App(:fair_share, 43).game
+  resumed.previous_map()
+  expect resumed.seed == 42 and resumed.game.record.hints == 1 and resumed.game.hint is none
+  resumed.previous_map()
+  resumed.game.undo()
+  expect resumed.game.outcome == :undone and resumed.game.current == resumed.game.puzzle.start
+}
+
+test "a flaw in any county stops a run from being resumed" {
+  var saved = App(:first_trade, 42).progress()
+  county = County { level: :first_trade, seed: each(42, 43) }
+  saved.counties[county] = Work { ..no_work, trades: [Trade { first: 0, second: 0 }] }
+  expect App.resume(saved) fails FlawedCounty { county, flaw: :illegal_trade }
 }
 
 fn county_text(level: Level, seed: u32) -> Text {

@@ -4,6 +4,7 @@ import ./goal { meets }
 import ./grid { Grid, all_connected }
 import ./pieces { lists_stranded }
 import ./plan { Plan, Trade, is_legal, swapped }
+import ./progress { Work }
 import ./puzzle { Puzzle, is_way_to_win }
 import ./record { Record, Win, blank_record, is_better, keeps_record }
 import ./replay { replay_in_parts, replayed, trade_undoes_itself }
@@ -11,6 +12,12 @@ import ./solver
 
 // What came of the player's last action.
 pub type Outcome = nothing | traded | refused(stranded: List<Size>) | undone | nothing_to_undo
+
+// Why some work can't have come from playing.
+pub table Flaw  | text: LogLine {
+  illegal_trade | "an illegal trade"
+  false_win     | "a false win"
+}
 
 // A trade takes two steps: the player picks up a cell, which is then `held`, and picks its partner.
 pub type Game {
@@ -71,6 +78,42 @@ pub fn Game.new(take puzzle: Puzzle) -> Game {
 
   Game { current: puzzle.start, route: puzzle.solution, puzzle }
 }
+
+// Takes up earlier work by playing its trades again, and those of its best win.
+pub fn Game.resume(puzzle: Puzzle, work: Work) -> Game {
+  claim if succeeds {
+    result.puzzle == puzzle and result.work() == work and result.held is none
+  }
+
+  played = after_playing(puzzle, work.trades) else fail Flaw.illegal_trade
+  if work.record.best is some(best) {
+    won = after_playing(puzzle, best.trades) else fail Flaw.illegal_trade
+    if not won.is_won() or best.hints > work.record.hints { fail Flaw.false_win }
+  }
+
+  // A win that's still on the map was recorded when it was made, unless there was one as good.
+  var record = copy work.record
+  if played.is_won() { record.add_win(work.trades) }
+  if record != work.record { fail Flaw.false_win }
+
+  Game { ..played, record, cursor: 0, held: none, outcome: :nothing }
+}
+
+// Returns none if a player couldn't have made one of the trades.
+fn after_playing(puzzle: Puzzle, trades: [Trade]) -> Game? {
+  claim if result is some(played) { played.puzzle == puzzle and played.history == trades }
+
+  var played = Game(puzzle)
+  for trade in trades {
+    if played.is_won() or played.current.after(trade) is none { return none }
+    played = Game { ..played, held: trade.first, cursor: trade.second, outcome: :nothing }
+    played.pick()
+  }
+
+  played
+}
+
+pub fn Game.work(self) -> Work { Work { trades: @history, record: @record } }
 
 pub fn Game.races(self) -> List<Race> {
   claim result == @count_for(@current.owners)

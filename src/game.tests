@@ -1,5 +1,6 @@
 import ./generator
 import ./level { Level }
+import ./progress { no_work }
 import ./sketches { plan_of, three_row_puzzle }
 
 fn Game.pick_at(edit self, cell: Size) {
@@ -127,6 +128,38 @@ test "a win's hints include those from before a restart" {
   expect played.best_after([0, 9]) == ([0, 9], 1)
 }
 
+const idle = Trade { first: 4, second: 5 }
+const winning = Trade { first: 0, second: 9 }
+
+test "work with a trade that no player could make isn't resumed" {
+  // These split a district, stay in one, leave the map, and come after the win.
+  trades: List<Trade> = match each(0..4) {
+    0 => [Trade { first: 1, second: 9 }]
+    1 => [idle, idle, Trade { first: 0, second: 1 }, winning]
+    2 => [Trade { first: 0, second: 15 }]
+    else => [winning, winning, winning]
+  }
+
+  best = Work { trades: [], record: Record { hints: 0, best: Win { trades, hints: 0 } } }
+  expect Game.resume(three_row_puzzle(), Work { ..no_work, trades }) fails :illegal_trade
+  expect Game.resume(three_row_puzzle(), best) fails :illegal_trade
+}
+
+fn resume_with(trades: [Trade], best: Win?) -> Game {
+  Game.resume(three_row_puzzle(), Work { trades, record: Record { hints: 1, best } })
+}
+
+test "work with a false win isn't resumed" {
+  expect resume_with([], Win { trades: [], hints: 0 }) fails :false_win
+  expect resume_with([], Win { trades: [idle], hints: 0 }) fails :false_win
+  expect resume_with([], Win { trades: [winning], hints: 2 }) fails :false_win
+
+  // The win on the map would have been the best.
+  expect resume_with([winning], none) fails :false_win
+  expect resume_with([winning], Win { trades: [idle, idle, winning], hints: 1 }) fails :false_win
+  expect resume_with([winning], Win { trades: [idle, idle, winning], hints: 0 }).is_won()
+}
+
 type Step = trade(u8) | pick(u8) | undo | hint
 
 fn Game.take_step(edit self, step: Step) {
@@ -164,6 +197,18 @@ test "after any play, the hints win, and undoing everything gives the first map"
 
   while not played.history.is_empty() { played.undo() }
   expect played.current == played.puzzle.start
+}
+
+test "any play can be resumed, and then the hints still win" (seed: u8, steps: List<Step>) {
+  var played = Game(generator.generate(:first_trade, Int(seed)))
+  for step in steps {
+    if played.is_won() { played.restart() }
+    played.take_step(step)
+  }
+
+  var resumed = Game.resume(played.puzzle, played.work())
+  expect resumed.current == played.current and resumed.work() == played.work()
+  expect_hints_to_win(edit resumed)
 }
 
 test "the hints win every level after a long wander" {
