@@ -1,0 +1,79 @@
+// A file that one program has to itself, and that's only ever replaced whole. So a reader needs no
+// lock, and a crash leaves the old contents or the new.
+//
+// Replacing a file gives its name to a new one, so the new one is locked first. That leaves no
+// moment at which another program could take it. Those locks are shared, so that one handle can
+// take over from another, and a newcomer asks for an exclusive one, which any of them keeps out.
+import file_changes { SaveOptions }
+import file_details
+import io
+import system
+
+pub table Conflict | text: LogLine {
+  in_use           | "another game is using it"
+  replaced         | "another file has taken its place"
+}
+
+// The lock is on a byte that's far past the contents, since on some disks it would keep readers
+// out.
+const lock_offset = 1 << 61
+
+pub type LockedFile {
+  path: Path,
+  file: io.File,
+  pub readonly contents: List<u8>,
+  last_tried: List<u8> = [],  // A replacement that failed may still have taken the name.
+}
+
+// Creates an empty file if there's none.
+pub fn LockedFile.open(name: Path) -> LockedFile {
+  path = file_details.resolve_link(name)  // It's the link's target that has to be replaced.
+  file = open_alone(path)
+  LockedFile { path, contents: file.read_all(), file }
+}
+
+pub fn LockedFile.replace(edit self, contents: [u8]) {
+  if not is_at(@file, @path) { @take_back() }
+
+  @last_tried = contents
+  @file = file_details.with_parent(@path, (folder, name) => {
+    file_changes.with_uncommitted_file_in(folder, name, SaveOptions { mode: 0o666 }, pending => {
+      if Disk.lock(pending.file, lock_offset, 1, :shared) is :failed(reason) { fail reason }
+      if Disk.write_at(pending.file, 0, contents) is :failed(reason) { fail reason }
+      pending.commit()
+
+      file = folder.open(name)
+      if Disk.lock(file.handle, lock_offset, 1, :shared) is :failed(reason) { fail reason }
+      file
+    })
+  })
+
+  @contents = contents
+}
+
+// The file has been moved, deleted or replaced. Whatever has its name now may be someone's work.
+fn LockedFile.take_back(edit self) {
+  file = open_alone(@path)
+  found = file.read_all()
+  if not found.is_empty() and found != @contents and found != @last_tried { fail Conflict.replaced }
+  @file = file
+  @contents = found
+}
+
+fn open_alone(path: Path) -> io.File {
+  file = io.open_to_write(path)
+  if file.stat().kind is not :file { fail file.error(:not_file) }
+  match Disk.lock(file.handle, lock_offset, 1, :exclusive) {
+    :done => {}
+    :failed(:busy) => fail Conflict.in_use
+    :failed(reason) => fail file.error(reason)
+  }
+
+  // Its owner may have replaced it since it was opened, and so have given up this one's lock.
+  if not is_at(file, path) { fail Conflict.in_use }
+  file
+}
+
+fn is_at(file: io.File, path: Path) -> Bool {
+  io.stat(path) is some(found) and found.is_same_file(file.stat())
+}
