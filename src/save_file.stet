@@ -1,0 +1,71 @@
+// Keeps a run's progress in a file, as JSON, and reads it back.
+import io
+import json
+import ./app { App, FlawedCounty }
+import ./locked_file { Conflict, LockedFile }
+import ./progress { Progress }
+
+// What the screen has to say about the work that it shows.
+pub type Saving = off | saved | failed(reason: Text)
+
+// Why a file can't be used.
+pub data Unusable { reason: Text }
+
+pub type SaveFile {
+  file: LockedFile,
+  last_tried: Progress? = none,
+  pub readonly saving: Saving = :off,
+}
+
+// Returns the file, which no other game can now open, and its run unless it's missing or empty.
+pub fn open(path: Path) -> (SaveFile, App?) {
+  file = with_reason(() => LockedFile.open(path))
+  resumed = if file.contents.is_empty() { none } else { decode(file.contents) }
+  (SaveFile { file }, resumed)
+}
+
+// Saves the progress if it has changed. So after a failure, it's the next change that tries again.
+pub fn SaveFile.keep(edit self, progress: Progress) {
+  if progress != @last_tried { @save(progress) }
+}
+
+// Saves the progress unless it's been saved already.
+pub fn SaveFile.finish(edit self, progress: Progress) {
+  if progress != @last_tried or @saving is not :saved { @save(progress) }
+}
+
+fn SaveFile.save(edit self, progress: Progress) {
+  @saving = {
+    with_reason(() => @file.replace(encode(progress)))
+    Saving.saved
+  } catch e {
+    :failed(e.reason)
+  }
+
+  @last_tried = progress
+}
+
+// There's no newline at the end, so that any file that's been cut short is refused.
+fn encode(progress: Progress) -> Text { json.encode(progress) }
+
+fn decode(contents: [u8]) -> App {
+  saved = json.decode_saved<Progress>(contents) catch e {
+    fail Unusable { reason: "it isn't a whole save ({e})" }
+  }
+
+  App.resume(saved) catch FlawedCounty { county, flaw } {
+    fail Unusable {
+      reason: "it holds {flaw.text} on map {county.level.number()}, seed {county.seed}",
+    }
+  }
+}
+
+// Puts a failure of the file into words.
+fn with_reason<T: Owned>(work: fn() -> T fails io.Error | Conflict) -> T {
+  work() catch e {
+    fail match e {
+      io.Error(error) => Unusable { reason: "{error.reason}" }
+      Conflict(conflict) => Unusable { reason: "{conflict.text}" }
+    }
+  }
+}
