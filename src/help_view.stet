@@ -2,6 +2,7 @@
 import extra/term_ui as ui
 import ./election { voters_per_cell }
 import ./palette
+import ./save_file { Saving }
 
 const story = [
   "Gold has fewer voters than Purple, but you draw the lines.",
@@ -18,14 +19,26 @@ const keys = [
   "Esc     put the cell down                p  previous map, with that seed",
   "u       undo a trade                     c  another county for this map only",
   "h       hint                             s  after a win, races or maps",
-  "q       quit. Until then, every county stays as you left it.",
 ]
 
-pub fn show() {
+table quit_key(saving: Saving) -> Str {
+  :off       => "q       quit. Until then, every county stays as you left it."
+  :saved     => "q       quit. Next time, every county will be as you left it."
+  :failed(_) => "q       try once more to save, and quit"
+}
+
+pub fn show(saving: Saving) {
   ui.column(gap: 1, padding: (2, 1), () => {
     ui.label("Draw the Districts", style: palette.party(:gold))
     for paragraph in story { ui.text(paragraph, width: :fixed(76)) }
-    ui.text(keys.join("\n"))
-    ui.label("Press Space to play.", style: palette.strong)
+    ui.text("{keys.join("\n")}\n{quit_key(saving)}")
+    ui.row(gap: 1, () => {
+      ui.label("Press Space to play.", style: palette.strong)
+      match saving {
+        :off => ui.label("Nothing is saved unless you start with --save FILE.")
+        :saved => ui.label("Each change is saved to your file as you make it.")
+        :failed(reason) => ui.label("Work isn't saved: {reason}", style: palette.warning)
+      }
+    })
   })
 }

@@ -7,44 +7,49 @@ import ./lesson
 import ./level { Level }
 import ./palette
 import ./play_view
+import ./save_file { Saving }
 import ./win_view
 
 // The least that holds the largest map beside the panel.
 const min_columns = 80
 const min_rows = 22
 
+// It has to fit after the longest top line, since the largest map leaves no row free.
+const unsaved_warning = "Work isn't saved!"
+
 const help_closers: List<Key> = [:char(' '), :enter, :escape, :char('?')]
 
 // This runs again after every key, so change the state only inside a handler.
-pub fn show(edit state: App) {
+pub fn show(edit state: App, saving: Saving = :off) {
   ui.with_size((columns, rows) => {
     if columns < min_columns or rows < min_rows {
+      if saving is :failed(_) { ui.text(unsaved_warning, style: palette.warning) }
       ui.text("Enlarge the terminal to {min_columns} by {min_rows}, or press q to quit.")
     } else if state.shows_help {
-      show_help(edit state)
+      show_help(edit state, saving)
     } else {
-      show_map(edit state)
+      show_map(edit state, saving)
     }
   })
 
   if ui.is_pressed(:char('q')) { ui.quit() }
 }
 
-fn show_help(edit state: App) {
-  help_view.show()
+fn show_help(edit state: App, saving: Saving) {
+  help_view.show(saving)
   for key in help_closers {
     if ui.is_pressed(key) { state.shows_help = false }
   }
 }
 
-fn show_map(edit state: App) {
+fn show_map(edit state: App, saving: Saving) {
   // Every key answers the question about restarting, and then goes on to do its usual job.
   ui.intercept_keys(event => {
     state.answer_restart(is_yes: event is :key(:char('y'), :plain))
     false
   })
 
-  header(state)
+  header(state, saving)
   if state.game.is_won() {
     win_view.show(state.game, edit state.shows_races, lesson.takeaway(state.level), way_back(state))
   } else {
@@ -63,11 +68,15 @@ fn show_map(edit state: App) {
   if ui.is_pressed(:char('?')) { state.shows_help = true }
 }
 
-fn header(state: App) {
+fn header(state: App, saving: Saving) {
   place = "Map {state.level.number()} of {Level.all.size}"
   ui.styled_text([
     Run { text: "{place}: {lesson.title(state.level)}", style: palette.strong },
     Run { text: "  {state.county_name()}, seed {state.seed}", style: palette.faint },
+    Run {
+      text: if saving is :failed(_) { "  {unsaved_warning}" } else { "" },
+      style: palette.warning,
+    },
   ])
   ui.label("Goal: {lesson.goal_text(state.game)}", style: palette.strong)
 }

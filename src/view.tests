@@ -421,6 +421,47 @@ test "the help names the keys that keep and drop trades" {
   )
 }
 
+fn screen_with(edit state: App, saving: Saving, columns: Int = min_columns) -> Text {
+  var session = ui.Session.new((columns, min_rows))
+  session
+    .render((edit provider) => with ui.View = edit provider { show(edit state, saving) })
+    .text()
+}
+
+test "the help says whether work is saved" {
+  var state = App(:first_trade, 1)
+  state.shows_help = true
+  cases: List<(Saving, Str)> = [
+    (:off, "Nothing is saved unless you start with --save FILE."),
+    (:saved, "Each change is saved to your file as you make it."),
+    (:failed("another file has taken its place"), "isn't saved: another file has taken its place"),
+  ]
+  for (saving, words) in cases {
+    screen = screen_with(edit state, saving)
+    expect screen.contains("Press Space to play.") and not screen.contains("…")
+    expect cases.map(((_, other)) => screen.contains(other)) == cases.map(case => case.1 == words)
+  }
+}
+
+test "work that isn't saved is said to be, in play and after a win, and hides nothing" {
+  set_time_limit(120s)
+  var state = App(each(Level.all), 4_000_000_000)
+  state.another_county()
+  if each(false, true) { _ = win_by_keys(edit state) }
+
+  saved = screen_with(edit state, :saved)
+  unsaved = screen_with(edit state, :failed("full"))
+  expect unsaved.lines()[0] == "{saved.lines()[0]}  Work isn't saved!"
+  expect unsaved.lines()[1..] == saved.lines()[1..] and not saved.contains("saved")
+  expect screen_with(edit state, :failed("full"), columns: 40).contains("Work isn't saved!")
+}
+
+test "the warning fits after the longest top line" {
+  titles = Level.all.map(level => lesson.title(level).size)
+  longest = "Map 8 of 8: {"x".repeat(titles.max() else 0)}  Stonebrook County, seed 4294967295"
+  expect "{longest}  {unsaved_warning}".size <= min_columns
+}
+
 test "no keys at all can spoil the screen" (choices: List<u8>) {
   var state = App(:first_trade, 1), session = ui.Session.new((min_columns, min_rows))
   _ = render(edit session, edit state)
