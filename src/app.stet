@@ -94,6 +94,13 @@ pub fn App.progress(self) -> Progress {
   Progress { run_seed: @run_seed, open: @county(), counties }
 }
 
+pub fn App.open_map(edit self, level: Level) {
+  claim @level == level and @seed == @run_seed
+  claim keeps_every_county(old self, self) and @game.held is none
+
+  @open(level, @run_seed)
+}
+
 // After the last map comes the first again.
 pub fn App.next_map(edit self) {
   claim @level.number() == (old @level).number() % Level.all.size + 1 and @seed == @run_seed

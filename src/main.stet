@@ -1,22 +1,25 @@
-// districts [--map N] [--seed N]
+// districts [--map N] [--seed N] [--save FILE]
 //
 // Runs the puzzle on the terminal until the player quits.
 import cli
 import io
 import screen_io { ScreenIo }
+import system { unquoted_line }
 import terminal
 import extra/term_ui as ui
 import ./app { App }
 import ./level { Level }
+import ./save_file { SaveFile, Saving, Unusable }
 import ./view
 
 // Draw the Districts: trade cells between districts to change who wins.
 data Options {
-  map: Int = 1,  // start at this map
-  seed: u32?,    // get the same counties as everyone else with this seed
+  map: Int?,        // start at this map
+  seed: u32?,       // get the same counties as everyone else with this seed
+  save: cli.File?,  // keep your work in this file, and go on from it; otherwise nothing is saved
 }
 
-Options is cli.Cli { map as "--map N", seed as "--seed N" }
+Options is cli.Cli { map as "--map N", seed as "--seed N", save as "--save FILE" }
 
 // A seed that the program picks is short, so that it's easy to read out to a class.
 const picked_seeds = 100_000
@@ -24,13 +27,41 @@ const picked_seeds = 100_000
 // How long the program has to finish after a signal such as SIGTERM.
 const time_to_stop = 5s
 
+// The view runs as a task, which can only reach the save file through a port. A port's methods
+// can't wait for the disk, so the file is taken out for each use, and put back.
+shared port Saves = Slot { exchange }
+
+type Slot { file: SaveFile? }
+
+fn Slot.exchange(edit self, take file: SaveFile?) -> SaveFile? { replace(edit @file, file) }
+
+fn with_save_file(use: fn(edit SaveFile)) -> Saving {
+  var file = Saves.exchange(none) else return :off
+  use(edit file)
+  saving = copy file.saving
+  _ = Saves.exchange(file)
+  saving
+}
+
+// Each pass saves what it's about to draw, so the screen is never ahead of the file without saying
+// so.
+fn save_and_show(edit app: App, edit provider: ui.ViewProvider) {
+  saving = with_save_file((edit file) => file.keep(app.progress()))
+  with ui.View = edit provider { view.show(edit app, saving) }
+}
+
 // Takes over the terminal, runs the view until it ends, and then puts the terminal back.
 fn run_on_screen(edit app: App) -> ui.Ending {
   (ending, received) = terminal.full_screen(time_to_stop, screen => with ScreenIo = screen.io() {
+    // This waits until there's a terminal, so that a game that can't start changes no file.
+    if with_save_file((edit file) => file.keep(app.progress())) is :failed(reason) {
+      fail Unusable { reason }
+    }
+
     ui.run(
       edit app,
       ui.Options { uses_mouse: false, uses_alt: false },
-      (edit draft, edit provider) => with ui.View = edit provider { view.show(edit draft) },
+      (edit draft, edit provider) => save_and_show(edit draft, edit provider),
     )
   })
 
@@ -39,19 +70,50 @@ fn run_on_screen(edit app: App) -> ui.Ending {
   ending
 }
 
-fn main() -> u8 {
-  options = cli.read<Options>("districts") catch e { return cli.report(e) }
-  first_level = Level.numbered(options.map)
-    else return cli.report(cli.invalid("districts", "--map has to be from 1 to {Level.all.size}"))
-
-  var app = App(first_level, options.seed else u32(Random.below(picked_seeds)))
-  app.shows_help = true
-  ending = run_on_screen(edit app) catch e {
-    return io.report(1, "districts: can't use the terminal: {e}")
+// Goes on with the saved run, if there is one, or else starts another.
+fn starting_app(take saved: App?, level: Level?, seed: u32?) -> App {
+  var app = saved else App(level else Level.all[0], seed else u32(Random.below(picked_seeds)))
+  if seed is some(asked) and asked != app.run_seed {
+    fail Unusable { reason: "it holds a run with seed {app.run_seed}, not {asked}" }
   }
 
-  match ending {
-    :quit => 0
-    :interrupted => 130  // as a shell reports Ctrl-C
+  if level is some(chosen) { app.open_map(chosen) }
+  app.shows_help = true
+  app
+}
+
+// Returns the exit code.
+fn play(level: Level?, seed: u32?, path: Path?) -> u8 {
+  var file: SaveFile? = none, saved: App? = none
+  if path is some(name) { (file, saved) = save_file.open(name) }
+
+  var app = starting_app(saved, level, seed)
+  with Saves = Slot { file } {
+    ending = run_on_screen(edit app) catch e {
+      if e is Unusable(refusal) { fail refusal }
+      return io.report(1, "districts: can't use the terminal: {e}")
+    }
+
+    if with_save_file((edit kept) => kept.finish(app.progress())) is :failed(reason) {
+      return io.report(1, "districts: your work isn't saved: {unquoted_line(reason)}")
+    }
+
+    match ending {
+      :quit => 0
+      :interrupted => 130  // as a shell reports Ctrl-C
+    }
+  }
+}
+
+pub fn main() -> u8 {
+  options = cli.read<Options>("districts") catch e { return cli.report(e) }
+  level = if options.map is some(number) { Level.numbered(number) } else { none }
+  if options.map is not none and level is none {
+    return cli.report(cli.invalid("districts", "--map has to be from 1 to {Level.all.size}"))
+  }
+
+  play(level, options.seed, options.save?.path()) catch Unusable { reason } {
+    file = options.save else panic("only a file can be unusable")
+    io.report(1, "districts: can't use {file}: {unquoted_line(reason)}")
   }
 }

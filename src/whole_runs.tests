@@ -1,0 +1,162 @@
+// These tests run copies of the real main on a simulated machine, which has a disk and terminals.
+import json
+import extra/term_ui as ui
+import extra/tui
+import server/scenarios {
+  HostProcess, becomes_true, power_loss, wait, read_file, run_command, set_disk_fault,
+  start_command, write_file,
+}
+import ./app { App }
+import ./main
+import ./progress { Progress }
+import ./sketches { with_arrows }
+import ./view
+
+fn screen_of(game: HostProcess) -> Text {
+  var pane = tui.Pane.new(80, 22, 0)
+  _ = pane.push(game.terminal_output().bytes)
+  pane.frame(0).text()
+}
+
+// Types the keys, and waits for the screen to show the text.
+fn press(game: HostProcess, keys: Str, expected: Str) {
+  game.type_text(with_arrows(keys))
+  if not becomes_true(1s, () => screen_of(game).contains(expected)) {
+    expect screen_of(game).contains(expected)
+  }
+}
+
+// Starts a game at 80 by 22, and goes past the help.
+fn start_game(arguments: Str) -> HostProcess {
+  game = start_command(arguments, has_terminal: true)
+  game.resize(80, 22)
+  press(game, "", "Each change is saved to your file")
+  press(game, " ", "Goal:")
+  game
+}
+
+fn quit(game: HostProcess) {
+  game.type_text("q")
+  expect game.wait_for_exit(1s) == 0
+}
+
+// The keys that trade two cells, each given as its row and column, counted from 1.
+fn trade(first: (Int, Int), second: (Int, Int)) -> Text {
+  picks = [first, second].map(((row, column)) => {
+    "^^^^^^<<<<<<<{"v".repeat(row - 1)}{">".repeat(column - 1)} "
+  })
+
+  picks.join("")
+}
+
+fn expect_refusal(arguments: Str, reason: Str) {
+  before = read_file("a")
+  result = run_command(arguments, has_terminal: true)
+  expect result.exit_code != 0 and result.stdout == "" and result.stderr.contains(reason)
+  expect read_file("a") == before
+}
+
+test "a game that's killed goes on where it was, or at the map that's asked for" with scenarios {
+  scenarios.run(main.main, autostart: false, () => {
+    first = start_game("--save a --seed 42")
+    press(first, "{trade((1, 3), (2, 2))}n", "Fernmont County")
+    press(first, trade((2, 1), (4, 2)), "Trades 1,")
+    first.signal(:kill)
+    _ = first.wait_for_exit(1s)
+
+    second = start_game(each("--save a", "--save a --seed 42"))
+    expect screen_of(second).starts_with("Map 2 of 8: Packing  Fernmont County, seed 42\n")
+    expect screen_of(second).contains("Trades 1,")
+    press(second, "p", "Wrenford County")
+    expect screen_of(second).contains("Trades 1,")
+    press(second, "u", "Trades 0,")
+    quit(second)
+
+    third = start_game("--save a --map 5")
+    expect screen_of(third).contains("Oakwick County, seed 42")
+    quit(third)
+    expect_refusal("--save a --seed 43 --map 2", "seed 42")
+  })
+}
+
+test "a file that's in use, isn't a save or can't be created is refused" with scenarios {
+  scenarios.run(main.main, autostart: false, () => {
+    write_file("a", "hello")
+    expect_refusal("--save a", "isn't a whole save")
+    expect_refusal("--save nowhere/a", "no such file or folder")
+
+    write_file("a", "")
+    game = start_game("--save a --seed 42")
+    expect_refusal("--save a", "another game is using it")
+    press(game, "n", "Map 2")
+    expect_refusal("--save a", "another game is using it")
+    quit(game)
+
+    // Nor does a game that has no terminal change the file.
+    before = read_file("a")
+    expect run_command("--save a --map 5").exit_code == 1 and read_file("a") == before
+  })
+}
+
+test "while saving fails the game goes on and says so, and leaving tries again" with scenarios {
+  scenarios.run(main.main, autostart: false, () => {
+    game = start_game("--save a --seed 42")
+    set_disk_fault(:full)
+    press(game, trade((1, 3), (2, 2)), "Work isn't saved!")
+    expect screen_of(game).contains("Trades 1,")
+
+    is_mended = each(true, false)
+    if is_mended { set_disk_fault(:ok) }
+    game.type_text("q")
+    expect game.wait_for_exit(1s) == if is_mended { 0 } else { 1 }
+    expect (game.stderr() + game.terminal_output()).contains("your work isn't saved") != is_mended
+
+    if not is_mended { set_disk_fault(:ok) }
+    expect screen_of(start_game("--save a"))
+      .contains(if is_mended { "Trades 1," } else { "Trades 0," })
+  })
+}
+
+test "a trade that was shown with no warning outlasts a failing disk and a power cut"
+    with scenarios {
+  set_time_limit(120s)
+  scenarios.run(main.main, autostart: false, () => {
+    game = start_game("--save a --seed 42")
+    press(game, trade((1, 3), (2, 2)), "Trades 1,")
+    simulate(() => {
+      game.type_text(with_arrows(trade((1, 3), (2, 2))))
+      wait(2s)
+    })
+
+    last_seen = screen_of(game)
+    power_loss()
+    now = screen_of(start_game("--save a"))
+    was_promised = last_seen.contains("Trades 2,") and not last_seen.contains("isn't saved")
+    expect now.contains("Trades 2,") or (now.contains("Trades 1,") and not was_promised)
+  })
+}
+
+type Choices = List<u8> where it.size <= 12
+
+test "after each of any keys, the file has all the progress that the keys made" (choices: Choices)
+    with scenarios {
+  set_time_limit(120s)
+  (idle, winning) = (trade((1, 3), (2, 2)), trade((1, 4), (3, 4)))
+  actions: List<Text> = [idle, winning, "h", "u", "r", "y", "ry", "n", "p", "c"]
+  scenarios.run(main.main, autostart: false, () => {
+    game = start_game("--save a --seed 42")
+    var twin = App(:first_trade, 42), session = ui.Session.new((80, 22))
+    for choice in choices {
+      keys = actions[choice % actions.size]
+      session.send_keys(with_arrows(keys))
+      frame =
+        session.render((edit provider) => with ui.View = edit provider { view.show(edit twin) })
+      game.type_text(with_arrows(keys))
+      wait(100ms)
+      expect screen_of(game).trim_end() == frame.text().trim_end()
+      expect json.decode_saved<Progress>(read_file("a") else "") == twin.progress()
+    }
+
+    expect App.resume(twin.progress()).progress() == twin.progress()
+  })
+}
