@@ -172,7 +172,21 @@ fn App.open(edit self, level: Level, seed: u32) {
   }
 }
 
-pub fn App.county_name(self) -> Text {
-  var rng = random.stream(@seed, @level.number())
+// The game in any county, whether it's open, set aside or not yet seen.
+pub fn App.game_in(self, county: County) -> Game {
+  claim result.work() == @work_in(county)
+  claim if @has_right_puzzles() {
+    result.puzzle == generator.generate(county.level, Int(county.seed))
+  }
+
+  if county == @county() { return @game }
+  if @set_aside.get(county) is some(kept) { return kept.value }
+  Game(generator.generate(county.level, Int(county.seed)))
+}
+
+pub fn App.county_name(self) -> Text { name_of(@county()) }
+
+pub fn name_of(county: County) -> Text {
+  var rng = random.stream(county.seed, county.level.number())
   "{name_starts[rng.below(name_starts.size)]}{name_ends[rng.below(name_ends.size)]} County"
 }

@@ -115,6 +115,27 @@ fn after_playing(puzzle: Puzzle, trades: [Trade]) -> Game? {
 
 pub fn Game.work(self) -> Work { Work { trades: @history, record: @record } }
 
+// Returns the final map of the best win, if there's been a win.
+pub fn Game.best_map(self) -> Plan? {
+  claim (result is none) == (@record.best is none)
+  claim if result is some(last) and @record.best is some(best) {
+    replayed(@puzzle.start.grid, @puzzle.start.owners, best.trades) == last.owners
+      and meets(races_of(last.grid, last.owners, last.district_count, @puzzle.voters), @puzzle.goal)
+  }
+
+  best = try @record.best
+  var last = @puzzle.start
+  for at, trade in best.trades {
+    invariant replayed(@puzzle.start.grid, @puzzle.start.owners, best.trades[..at]) == last.owners
+    invariant last.grid == @puzzle.start.grid
+      and last.district_count == @puzzle.start.district_count
+
+    last = last.after(trade) else panic("a win's trades are legal")
+  }
+
+  last
+}
+
 pub fn Game.races(self) -> List<Race> {
   claim result == @count_for(@current.owners)
 
