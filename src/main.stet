@@ -1,6 +1,7 @@
 // districts [--map N] [--seed N] [--save FILE]
+// districts --report FILE
 //
-// Runs the puzzle on the terminal until the player quits.
+// Runs the puzzle on the terminal until the player quits, or prints the report on a saved run.
 import cli
 import io
 import screen_io { ScreenIo }
@@ -9,17 +10,23 @@ import terminal
 import extra/term_ui as ui
 import ./app { App }
 import ./level { Level }
+import ./report { report }
 import ./save_file { SaveFile, Saving, Unusable }
 import ./view
 
 // Draw the Districts: trade cells between districts to change who wins.
 data Options {
-  map: Int?,        // start at this map
-  seed: u32?,       // get the same counties as everyone else with this seed
-  save: cli.File?,  // keep your work in this file, and go on from it; otherwise nothing is saved
+  map: Int?,          // start at this map
+  seed: u32?,         // get the same counties as everyone else with this seed
+  save: cli.File?,    // keep your work in this file, and go on from it; otherwise nothing is saved
+  report: cli.File?,  // print a report on the work in this file, and exit
 }
+  where report is none or (map is none and seed is none and save is none),
+    "--report takes no other option"
 
-Options is cli.Cli { map as "--map N", seed as "--seed N", save as "--save FILE" }
+Options is cli.Cli {
+  map as "--map N", seed as "--seed N", save as "--save FILE", report as "--report FILE"
+}
 
 // A seed that the program picks is short, so that it's easy to read out to a class.
 const picked_seeds = 100_000
@@ -105,6 +112,16 @@ fn play(level: Level?, seed: u32?, path: Path?) -> u8 {
   }
 }
 
+// Returns the exit code.
+fn print_report(path: Path) -> u8 {
+  text = report(save_file.read_run(path))
+  io.write_stdout(text) catch e {
+    return io.report(1, "districts: can't print the report: {e}")
+  }
+
+  0
+}
+
 pub fn main() -> u8 {
   options = cli.read<Options>("districts") catch e { return cli.report(e) }
   level = if options.map is some(number) { Level.numbered(number) } else { none }
@@ -112,8 +129,11 @@ pub fn main() -> u8 {
     return cli.report(cli.invalid("districts", "--map has to be from 1 to {Level.all.size}"))
   }
 
-  play(level, options.seed, options.save?.path()) catch Unusable { reason } {
-    file = options.save else panic("only a file can be unusable")
+  {
+    if options.report is some(file) { return print_report(file.path()) }
+    play(level, options.seed, options.save?.path())
+  } catch Unusable { reason } {
+    file = options.report else options.save else panic("only a file can be unusable")
     io.report(1, "districts: can't use {file}: {unquoted_line(reason)}")
   }
 }

@@ -27,11 +27,11 @@ const explanation = """
 
 pub fn report(run: App) -> Text {
   maps = Level.all.map(level => County { level, seed: run.run_seed })
-  others = run.progress().counties
-    .keys()
+  worked_on = run.progress().counties
+  others = worked_on.keys()
     .filter(county => county.seed != run.run_seed)
     .sorted_by(county => (county.level.number(), county.seed))
-  won = maps.count(county => run.game_in(county).record.best is not none)
+  won = maps.count(county => worked_on.get(county) is some(work) and work.record.best is not none)
 
   var parts: List<Text> = ["Draw the Districts\nSeed {run.run_seed}: {won} of {maps.size} maps won"]
   parts.push(explanation)
@@ -42,8 +42,9 @@ pub fn report(run: App) -> Text {
 }
 
 fn county_part(county: County, played: Game) -> Text {
+  map = "Map {county.level.number()}: {lesson.title(county.level)}"
   """
-    Map {county.level.number()}: {lesson.title(county.level)}, in {name_of(county)}, seed {county.seed}
+    {map}, in {name_of(county)}, seed {county.seed}
     Goal: {lesson.goal_text(played)} Par is {played.puzzle.solution.size}.
     {standing(played)}
     """

@@ -1,4 +1,5 @@
 // Keeps a run's progress in a file, as JSON, and reads it back.
+import file_details
 import io
 import json
 import ./app { App, FlawedCounty }
@@ -22,6 +23,11 @@ pub fn open(path: Path) -> (SaveFile, App?) {
   file = with_reason(() => LockedFile.open(path))
   resumed = if file.contents.is_empty() { none } else { decode(file.contents) }
   (SaveFile { file }, resumed)
+}
+
+// This needs no lock, and works while a game has the file.
+pub fn read_run(path: Path) -> App {
+  decode(with_reason(() => file_details.open_regular_file(path).read_all()))
 }
 
 // Saves the progress if it has changed. So after a failure, it's the next change that tries again.
