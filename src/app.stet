@@ -44,6 +44,14 @@ spec fn keeps_every_county(before: App, after: App) -> Bool {
     and if before.has_right_puzzles() { after.has_right_puzzles() }
 }
 
+// Whether it's in the saved run and county, and every county has its own puzzle and its saved work.
+pub spec fn App.resumes(self, saved: Progress) -> Bool {
+  @run_seed == saved.run_seed
+    and @county() == saved.open
+    and @has_right_puzzles()
+    and every county: County { @work_in(county) == saved.work_in(county) }
+}
+
 const name_starts = ["Ash", "Bram", "Cold", "Elder", "Fern", "Har", "Mill", "Oak", "Stone", "Wren"]
 const name_ends = ["brook", "bury", "dale", "field", "ford", "haven", "mont", "ridge", "wick"]
 
@@ -57,15 +65,21 @@ pub fn App.new(level: Level, seed: u32) -> App {
 
 // Goes on with an earlier run, unless some of its work can't have come from playing.
 pub fn App.resume(saved: Progress) -> App {
-  claim if succeeds {
-    result.run_seed == saved.run_seed
-      and result.county() == saved.open
-      and result.has_right_puzzles()
-      and every county: County { result.work_in(county) == saved.work_in(county) }
-  }
+  claim if succeeds { result.resumes(saved) }
 
   var set_aside = Map<County, Frozen<Game>>()
   for county, work in saved.counties {
+    invariant every other: County {
+      set_aside.has(other)
+        == (other != saved.open and saved.counties.has(other) and not _rest.has(other))
+    }
+
+    invariant every other, kept in set_aside {
+      kept.work() == saved.work_in(other)
+        and kept.held is none
+        and kept.puzzle == generator.generate(other.level, Int(other.seed))
+    }
+
     if county != saved.open { set_aside[county] = Frozen.of(resume_game(county, work)) }
   }
 
@@ -75,6 +89,12 @@ pub fn App.resume(saved: Progress) -> App {
 }
 
 fn resume_game(county: County, work: Work) -> Game {
+  claim if succeeds {
+    result.puzzle == generator.generate(county.level, Int(county.seed))
+      and result.work() == work
+      and result.held is none
+  }
+
   Game.resume(generator.generate(county.level, Int(county.seed)), work) catch flaw {
     fail FlawedCounty { county, flaw }
   }
@@ -166,7 +186,7 @@ fn App.open(edit self, level: Level, seed: u32) {
   @set_aside[@county()] = Frozen.of(@game)
 
   (@level, @seed, @shows_races) = (level, seed, false)
-  @game = match @set_aside.swap_remove(@county()) {
+  @game = match @set_aside.swap_remove(County { level, seed }) {
     some(kept) => kept.value
     none => Game(generator.generate(level, Int(seed)))
   }

@@ -52,9 +52,19 @@ fn SaveFile.save(edit self, progress: Progress) {
 }
 
 // There's no newline at the end, so that any file that's been cut short is refused.
-fn encode(progress: Progress) -> Text { json.encode(progress) }
+fn encode(progress: Progress) -> Text {
+  claim json.means_as_saved(result, progress)
+
+  json.encode(progress)
+}
 
 fn decode(contents: [u8]) -> App {
+  claim if succeeds {
+    every saved: Progress {
+      if json.means_as_saved(contents, saved) { result.resumes(saved) }
+    }
+  }
+
   saved = json.decode_saved<Progress>(contents) catch e {
     fail Unusable { reason: "it isn't a whole save ({e})" }
   }
