@@ -1,52 +1,23 @@
 // Types into the built program, PROGRAM, on a terminal of its own, and checks what it draws.
 //
 // Whole screens and whole games are tested in src/view.tests.
-import exec
-import net
 import settings
-import tasks
-import extra/tui
-
-// Plays the program's output on `screen`, which is a terminal emulator, until that shows `text`.
-fn wait_for(terminal: net.Conn, edit screen: tui.Pane, text: Str) {
-  while not screen.frame(0).text().contains(text) {
-    output = tasks.limit_waits(10s, () => terminal.next()) catch _ { none }
-    _ = screen.push(output else panic("it didn't show {text}, but {screen.frame(0).text()}"))
-  }
-}
+import ./terminals { Running }
 
 fn main() {
   program = settings.program("PROGRAM") else panic("PROGRAM isn't set")
-  options = exec.Start {
-    input: :terminal,
-    output: :terminal,
-    rows: 24,
-    columns: 80,
-    input_permit: exec.any_input(),
-  }
-
-  :started(child) = exec.start(program, options) else panic("it didn't start")
-  terminal = Exec.stream(child, :input) else panic("it has no terminal")
-  var screen = tui.Pane.new(80, 24, 0)
-  wait_for(terminal, edit screen, "Press Space to play")
-  terminal.add(" ".bytes)
-  wait_for(terminal, edit screen, "Map 1 of 8")
+  var game = Running.start(program, rows: 24)
+  game.press("", "Press Space to play")
+  game.press(" ", "Map 1 of 8")
 
   // The last map is the largest, and a hint there is the longest search.
-  terminal.add("nnnnnnnh".bytes)
-  wait_for(terminal, edit screen, "Map 8 of 8")
-  wait_for(terminal, edit screen, "You can win in at most 9 trades")
-  terminal.add("\x1b[B ".bytes)
-  wait_for(terminal, edit screen, "#")
+  game.press("nnnnnnnh", "Map 8 of 8")
+  game.press("", "You can win in at most 9 trades")
+  game.press("\x1b[B ", "#")
 
   // Every county that's opened is kept, and a held key opens many.
-  terminal.add("n{"c".repeat(2000)}".bytes)
-  wait_for(terminal, edit screen, "n and p go back to seed")
-  terminal.add("n".bytes)
-  wait_for(terminal, edit screen, "Map 2 of 8")
-  terminal.add("q".bytes)
-
-  // Read to the end, since it can't end while the terminal's buffer is full.
-  while tasks.limit_waits(10s, () => terminal.next()) is not none {}
-  if not exec.wait_for_end(child) is :exited(0) { panic("it didn't end cleanly") }
+  game.press("n{"c".repeat(2000)}", "n and p go back to seed")
+  game.press("n", "Map 2 of 8")
+  game.press("q", "")
+  game.expect_exit(0)
 }
