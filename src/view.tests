@@ -3,6 +3,7 @@ import ./election { GoldVotes, count_races, count_seats }
 import ./generator
 import ./plan { Plan, Trade }
 import ./puzzle { Puzzle }
+import ./record { Record, Win }
 import ./sketches { with_arrows }
 import ./solver
 
@@ -494,18 +495,34 @@ test "the terminal can be resized during play and after a win" (
 }
 
 // The rules for moving between counties and restarting them, written from NOTES.md and not from
-// src/app. It remembers each county as just a list of trades.
+// src/app. It remembers each county as a list of trades, a count of hints and a list of every win.
 type Model {
   run_seed: u32,
   map: Int = 1,
   seed: u32,
   trades: Map<(Int, u32), List<Trade>> = Map(),
+  hints: Map<(Int, u32), Int> = Map(),
+  marked: Set<(Int, u32)> = Set(),
+  wins: Map<(Int, u32), List<Win>> = Map(),
   is_asking: Bool = false,
 }
 
 fn Model.puzzle(self) -> Puzzle { generator.generate(Level.all[@map - 1], Int(@seed)) }
 
 fn Model.made(self) -> List<Trade> { @trades.get((@map, @seed)) else [] }
+
+fn Model.set_trades(edit self, take trades: List<Trade>) {
+  @trades[(@map, @seed)] = trades
+  _ = @marked.swap_remove((@map, @seed))
+}
+
+fn Model.record(self) -> Record {
+  wins = @wins.get((@map, @seed)) else []
+  Record {
+    hints: @hints.get((@map, @seed)) else 0,
+    best: wins.sorted_by(win => (win.hints, win.trades.size)).first(),
+  }
+}
 
 fn Model.press(edit self, key: Str, is_won: Bool) {
   was_asking = replace(edit @is_asking, false)
@@ -516,15 +533,16 @@ fn Model.press(edit self, key: Str, is_won: Bool) {
       voters = @puzzle().voters
       while @puzzle().voters == voters { @seed = @seed +% 1 }
     }
-    "u" if not is_won => _ = @trades.get_or_insert((@map, @seed), []).pop()
+    "h" if not is_won => if @marked.add((@map, @seed)) { @hints.increment((@map, @seed)) }
+    "u" if not is_won and not @made().is_empty() => @set_trades(@made()[..@made().size - 1])
     "r" if not is_won and not @made().is_empty() => @is_asking = true
-    "r" => @trades[(@map, @seed)] = []
-    "y" if was_asking => @trades[(@map, @seed)] = []
+    "r" => @set_trades([])
+    "y" if was_asking => @set_trades([])
     else => {}
   }
 }
 
-type Step = trade(u8) | follow_route | n | p | c | u | r | y | r_then_y | other(u8)
+type Step = trade(u8) | follow_route | n | p | c | h | u | r | y | r_then_y | other(u8)
 type Steps = List<Step> where it.size <= 30
 
 fn take_step(edit state: App, edit model: Model, step: Step) {
@@ -533,6 +551,7 @@ fn take_step(edit state: App, edit model: Model, step: Step) {
     :n => ["n"]
     :p => ["p"]
     :c => ["c"]
+    :h => ["h"]
     :u => ["u"]
     :r => ["r"]
     :y => ["y"]
@@ -556,11 +575,14 @@ fn take_step(edit state: App, edit model: Model, step: Step) {
     else => return
   }
 
-  model.trades.get_or_insert((model.map, model.seed), []).push(trade)
-  _ = trade_by_keys(edit state, trade)
+  model.set_trades(model.made() + [trade])
+  if trade_by_keys(edit state, trade).contains("You won") {
+    win = Win { trades: model.made(), hints: model.record().hints }
+    model.wins.get_or_insert((model.map, model.seed), []).push(win)
+  }
 }
 
-test "after any keys, each county has just the trades that the model kept for it" (
+test "after any keys, each county has just the trades and record that the model kept for it" (
   wraps_around: Bool,
   steps: Steps,
 ) {
@@ -570,6 +592,7 @@ test "after any keys, each county has just the trades that the model kept for it
   for step in steps {
     take_step(edit state, edit model, step)
     expect state.game.puzzle == model.puzzle() and state.game.history == model.made()
+    expect state.game.record == model.record()
 
     screen = type_keys(edit state, "")
     expect screen.starts_with("Map {model.map} ") and screen.lines()[0].ends_with(" {model.seed}")
