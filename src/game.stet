@@ -302,12 +302,19 @@ pub fn Game.ask_for_hint(edit self) {
   claim @is_won() or @hint is not none
   claim @route.size <= old @route.size
 
-  // It counts when it marks a trade, unless one is marked already.
-  claim @record.hints == old @record.hints + if old @hint is none and not @is_won() { 1 } else { 0 }
+  // It counts when it marks a trade, unless one is marked already. Only an edited file could bring
+  // the count to the largest Size, where it stays.
+  claim @record.hints
+    == if old @hint is none and not @is_won() {
+      min(old @record.hints + 1, Size.largest())
+    } else {
+      old @record.hints
+    }
+
   claim @record.best == old @record.best
 
   if @is_won() { return }
-  if @hint is none { @record.hints += 1 }
+  if @hint is none and @record.hints < Size.largest() { @record.hints += 1 }
   @put_down()
   if solver.solve(@current, @puzzle.voters, @puzzle.goal, @route.size - 1) is some(shorter) {
     @route = shorter

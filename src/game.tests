@@ -160,6 +160,13 @@ test "work with a false win isn't resumed" {
   expect resume_with([winning], Win { trades: [idle, idle, winning], hints: 0 }).is_won()
 }
 
+test "a file's count of hints is trusted, and even the largest leaves h working" {
+  record = Record { hints: Size.largest(), best: none }
+  var played = Game.resume(three_row_puzzle(), Work { trades: [], record })
+  played.ask_for_hint()
+  expect played.hint == winning and played.record == record
+}
+
 type Step = trade(u8) | pick(u8) | undo | hint
 
 fn Game.take_step(edit self, step: Step) {
