@@ -57,9 +57,10 @@ None.
 ### The record
 - h counts as one hint when it marks a trade, unless one is marked already. A trade, an undo, a
   restart or starting the program again takes the mark away, so the next h counts.
-- A win's hints are all those taken in that county until then, and the win screen gives their number.
-- The best win has the fewest hints, then the fewest trades, and then is the earliest. Its trades are
-  those that stood when it was won, so undone ones don't count.
+- A win's hints are all those taken in that county until then, and the win screen gives their
+  number.
+- The best win has the fewest hints, then the fewest trades, and then is the earliest. Its trades
+  are those that stood when it was won, so undone ones don't count.
 
 ### Saving
 - `--save` starts afresh on a file that's missing or empty. Otherwise it goes on, after the help, in
@@ -69,21 +70,23 @@ None.
 - The file is saved as the game starts, and after each change, before the screen shows that change.
   The help says whether work is being saved.
 - A second game on a file that's in use is refused, by whatever path or symbolic link it's named.
-- If a save fails during play, the game goes on, and every screen says that the work isn't saved until
-  it is. The help gives the reason. Each later change tries again, and so does leaving, by q, Ctrl-C
-  or a signal, which says so and exits nonzero if it still fails.
+- If a save fails during play, the game goes on, and every screen says that the work isn't saved
+  until it is. The help gives the reason. Each later change tries again, and so does leaving, by q,
+  Ctrl-C or a signal, which says so and exits nonzero if it still fails.
 - A file that's deleted during play is written again at the next change. If another file has taken
   its place, with something else in it, that's left alone and the save fails.
 - A file is refused if it can't be read, created or saved, isn't a regular file, isn't a whole save,
   or holds an illegal trade or a false win. A trade after a win is illegal, and a best win is false
   if it has more hints than its county, or is worse than the win on that county's map. Every refusal
   gives its reason, exits nonzero and leaves the file untouched.
+- A game that can't start, for want of a terminal, changes no save. If the file was missing, it
+  leaves an empty one.
 
 ### The report
 - `--report` takes no other option, needs no terminal, changes nothing, and works while a game has
   the file. It refuses a missing or empty file. It's at most 80 columns wide.
-- It gives the run's seed, and how many of that seed's eight maps have been won. Those eight follow in
-  order, and then any other county with a trade, hint or win, by map and then seed.
+- It gives the run's seed, and how many of that seed's eight maps have been won. Those eight follow
+  in order, and then any other county with a trade, hint or win, by map and then seed.
 - A county shows its best win, or else its trades and hints so far. With none of those it's "not
   started", even if it was opened, or had trades that were undone.
 - A party wastes all its votes in a district that it loses or ties. Where it wins, it wastes those

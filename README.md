@@ -13,10 +13,12 @@ vote share, shut a party out, use a tie, or make every race close.
     stet build
     tmp/main
     tmp/main --map 3 --seed 42
+    tmp/main --seed 42 --save ada.json
+    tmp/main --report ada.json > ada.txt
 
 A class that shares a seed gets the same counties. The terminal needs UTF-8, and at least 80 columns
 and 22 rows. The game can be played without color. Each county stays as it was left until you quit,
-and nothing is saved between runs.
+and without `--save` nothing is written.
 
 | Key | What it does |
 |-|-|
@@ -31,8 +33,22 @@ and nothing is saved between runs.
 | s | After a win, switch between the maps and their races, if they don't fit together |
 | ?, q | Show the rules, or quit |
 
-Each cell holds three voters, `●` for Gold and `○` for Purple. The held cell is marked `#`, the cells
-that it can be traded for `+`, a hint `?`, and the cells that a refused trade would strand `X`.
+Each cell holds three voters, `●` for Gold and `○` for Purple. The held cell is marked `#`, the
+cells that it can be traded for `+`, a hint `?`, and the cells that a refused trade would strand
+`X`.
+
+## Saving and handing in
+
+`--save FILE` saves each change as it's made, so a student can just close the window, and go on next
+lesson by naming the same file. Only one game can use a file at a time. If saving fails, the game
+goes on, and the screen says "Work isn't saved!" until a later change is saved.
+
+Each county counts its hints and remembers its best win, which has the fewest hints, and then the
+fewest trades. `--report FILE` prints those as plain text in UTF-8. For each best win it draws the
+first and final maps, with their races, seats, wasted votes and efficiency gap.
+
+A file's trades and wins are played again whenever it's read, and it's refused if one is illegal or
+false. **The count of hints is taken on trust:** a student who edits the file can change it.
 
 ## How sure it is
 
@@ -56,28 +72,46 @@ that it can be traded for `+`, a hint `?`, and the cells that a refused trade wo
   leaves one trade fewer on that way, and asking again never adds any.
 - Asking for another county never gives the same voters in the same places. Each is checked as it's
   made, and skipped if it's a repeat.
-- Going to another map or county leaves every county with its own puzzle and the trades that it had,
-  and no cell is held on arrival.
+- Going to another map or county leaves every county with its own puzzle, and the trades and record
+  that it had, and no cell is held on arrival.
 - The next map and the previous one always open with the seed that the run started with. The first
-  map comes after the last, and going back from the first changes nothing.
+  map comes after the last, and going back from the first stays on the first.
 - A restart asks first exactly when the county has trades and isn't won, and then only a yes drops
   them. It changes no other county.
+- No move in a county, including undo and restart, lowers its hints or worsens its best win. A hint
+  counts just when it marks a trade and none was marked. A win becomes the best just when there's
+  none yet, or it has fewer hints, or as many hints and fewer trades.
+- A best win is reached by legal trades from its county's first map, even if it came from a file.
+  The final map that's worked out for the report is the one after those trades, and meets the goal.
+- The text that's made for a save has the run's seed, the open county and every county's trades and
+  record. If it's accepted when it's read, it gives just those back, each on its county's own
+  puzzle.
+- From a map's races, each party's wasted votes follow the report's rule. From those and the number
+  of votes, the gap is rounded to the nearest percent, halves up, and favors the party that wasted
+  fewer.
 - The size that's chosen for a map's cells fits the space, with room for their voters and marks if
   that space has it.
 
-**Where the proofs stop:** they end at the state of play, the list of marks and the size of a cell,
-so they don't cover which key does what, or how any of it is drawn. Apart from undo's, they're about
-calls that return. It isn't proved that the search for a county ever ends, and nothing limits its
-tries. Nor is it proved that counting and the solver can't overflow or index out of range, which is
-checked as the program runs.
+**Where the proofs stop:** they end at the state of play, the text of a save, the report's figures,
+the list of marks and the size of a cell. So they don't cover which key does what, the disk, or how
+anything is drawn or printed. Apart from undo's, they're about calls that return. It isn't proved
+that the search for a county ever ends, and nothing limits its tries. Nor is it proved that counting
+and the solver can't overflow or index out of range, which is checked as the program runs.
 
 **Only tested:**
 - That the generator soon finds a puzzle, with the level's size, first seats and share of the vote.
 - That a seed keeps its counties. Those of four seeds, on every map, are in src/golden.
 - That the goal in words is the goal that wins, on every count that each map's voters could give.
 - The keys, including that a won map takes no undo, and that every key but y withdraws the question
-  about restarting. Random keys are checked against a model of each county's trades.
+  about restarting. Random keys are checked against a model of each county's trades and record.
 - That a county comes back with its cursor and its hint.
+- That each change reaches the file before the screen, or else the screen says so. That's tried on
+  random keys, and with kills, power cuts and a failing disk.
+- That every file that the game writes is accepted, that a cut or damaged one is refused, and that a
+  second game is kept out, even in the middle of a save.
+- The report's text: which counties it lists, how many are won, and that each map is printed with
+  its own figures. Those are counted again from the printed maps, for a win on every map of two
+  seeds.
 - All that's drawn. Borders, colors, voters, marks and races are read back from the screen after
   random trades. The win screen's races come from the proved count, but that each is drawn with the
   right map is only tested, against a separate count, on every map at 54 sizes of terminal.
@@ -89,6 +123,8 @@ checked as the program runs.
 | grid, pieces, plan, election, goal, puzzle | The rules |
 | replay | What it means to play a list of trades, for the proofs |
 | level, generator, solver | Inventing counties that can be won |
-| game, app | The state of play, in one county and in the whole run |
+| game, record, app | The state of play, in one county and in the whole run |
+| progress, save_file, locked_file | What's saved, and the file that keeps it |
+| report, waste | The report, and its wasted votes and efficiency gap |
 | view, play_view, win_view, help_view | The screens and their keys |
 | map_view, panel, palette, lesson | Their parts, colors and words |
