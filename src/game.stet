@@ -120,6 +120,8 @@ pub fn Game.best_map(self) -> Plan? {
   claim (result is none) == (@record.best is none)
   claim if result is some(last) and @record.best is some(best) {
     replayed(@puzzle.start.grid, @puzzle.start.owners, best.trades) == last.owners
+      and last.grid == @puzzle.start.grid
+      and last.district_count == @puzzle.start.district_count
       and meets(races_of(last.grid, last.owners, last.district_count, @puzzle.voters), @puzzle.goal)
   }
 
