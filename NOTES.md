@@ -1,7 +1,9 @@
 # Notes
 
 ## Open questions
-None.
+- The ticket for `--seats` allows any N from 0 to the number of districts, but some of those break
+  rule 1: the first map meets them already, or no map can. They're refused, and c skips a county
+  that can't be won. Would a teacher rather be able to show a goal that's impossible?
 
 ## Rules that must always hold
 1. Every puzzle that I'm offered can be won by legal trades from its starting map, and isn't won
@@ -24,6 +26,8 @@ None.
 12. Nothing that I press lowers a county's hints or worsens its best win.
 13. Every reported win is reached by legal trades from that county's first map, and its figures are
     the true counts.
+14. With `--seats N`, I win that map exactly when Gold has N seats and Purple has all the others.
+15. A county has the same name, voters and first map with `--seats` as without it.
 
 ## Other rules
 - "The most seats" means more than the other party, which needn't be over half if there's a tie.
@@ -53,6 +57,19 @@ None.
   opens on the maps. Where the races don't fit with them, s switches between maps and races.
 - A terminal that's too small shows only a request to enlarge it, and the game waits as it was,
   along with any question.
+
+### Choosing the seats
+- `--seats N` needs `--map`, and doesn't go with `--save` or `--report`. The goal stays with that
+  map number for the whole run, in every county, and par and hints go by it.
+- That map is titled "Challenge", with its own goal, advice and closing line, even if N is what its
+  usual goal asks for.
+- N is refused if it's below 0 or above the number of districts, if Gold has N seats on the first
+  map, or if Gold has too few votes or too many to win just N seats with no tie.
+- With `--seed`, N is also refused if the solver finds no way to win that county in 40 trades. It
+  searches harder before it refuses, but may still miss a way, so it only says that it found none.
+- c, and the choice of a seed when there's no `--seed`, pass over each county that the solver's
+  first, quick search doesn't win. A county has the same par however it's reached.
+- Every refusal comes before the game starts, gives its reason, exits nonzero and touches no file.
 
 ### The record
 - h counts as one hint when it marks a trade, unless one is marked already. A trade, an undo, a
