@@ -1,4 +1,5 @@
-import ./election { Race, count_seats, voters_per_cell }
+import ./counts { possible_counts }
+import ./election { Race, count_seats }
 import ./generator
 
 table goal_words(level: Level) -> Str {
@@ -20,29 +21,6 @@ fn does_as_told(level: Level, races: [Race]) -> Bool {
     :no_safe_seats => races.all(race => 100 * max(race.gold, race.purple) <= 60 * race.total())
     :landslide => gold >= 5
   }
-}
-
-// Returns every way to write `total` as `count` multiples of `step`, from largest to smallest.
-fn splits(total: Int, count: Int, most: Int, step: Int) -> List<List<Int>> {
-  if total < 0 or total > count * most { return [] }
-  if count == 0 { return [[]] }
-
-  var found = List<List<Int>>()
-  for groups in 0..=most / step {
-    first = groups * step
-    for rest in splits(total - first, count - 1, first, step) { found.push([first] + rest) }
-  }
-
-  found
-}
-
-expect splits(6, 2, 6, 3) == [[3, 3], [6, 0]]
-
-// Every count that a level's voters could give, wherever they live and however the lines are drawn.
-fn possible_counts(level: Level) -> List<List<Race>> {
-  voters = level.width * level.height * voters_per_cell / level.districts
-  splits(level.gold, level.districts, voters, level.voting.group_size)
-    .map(split => { split.map(gold => Race { gold, purple: voters - gold }) })
 }
 
 test "the goal on the screen is the goal that wins, for every count that a map could have" {
