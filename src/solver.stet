@@ -7,8 +7,7 @@ import ./plan { Plan, Trade }
 import ./puzzle { is_way_to_win }
 import ./replay { replayed }
 
-// How many plans are kept after each trade.
-const beam_width = 40
+pub const usual_beam_width = 40
 
 type Attempt { districts: Plan, trades: List<Trade> }
 
@@ -21,8 +20,15 @@ spec fn Attempt.is_reached_from(self, start: Plan) -> Bool {
 // A trade that might extend the attempt at `parent`, and the votes that would then be left to move.
 type Candidate { parent: Size, trade: Trade, gap: Int }
 
-// Returns at most `max_trades` legal trades after which the goal is met.
-pub fn solve(start: Plan, voters: [GoldVotes], goal: Goal, max_trades: Int) -> List<Trade>? {
+// Returns at most `max_trades` legal trades after which the goal is met. `beam_width` is how many
+// plans are kept after each trade.
+pub fn solve(
+  start: Plan,
+  voters: [GoldVotes],
+  goal: Goal,
+  max_trades: Int,
+  beam_width: Int = usual_beam_width,
+) -> List<Trade>? {
   claim if result is some(trades) {
     is_way_to_win(start, voters, goal, trades) and trades.size <= max(max_trades, 0)
   }
