@@ -1,15 +1,18 @@
 // The program's state: which county is open, and the game in each one that's been opened.
 import random
+import ./challenge { Challenge, Effort }
 import ./game { Flaw, Game }
 import ./generator
 import ./level { Level }
 import ./progress { County, Progress, Work, no_work }
+import ./puzzle { Puzzle }
 
 pub data FlawedCounty { county: County, flaw: Flaw }
 
 // Each seed has its own county for every level, so a class that shares one gets the same maps.
 pub type App {
-  pub readonly run_seed: u32,  // The seed that the run started with.
+  pub readonly run_seed: u32,                 // The seed that the run started with.
+  pub readonly challenge: Challenge? = none,  // It takes the place of its map's usual goal.
   pub readonly level: Level,
   pub readonly seed: u32,  // The open county's.
   pub game: Game,
@@ -19,11 +22,17 @@ pub type App {
   pub shows_races: Bool = false,  // A win opens on its maps, so leaving or restarting clears this.
   pub shows_help: Bool = false,
 }
-  claim every method { @run_seed == old @run_seed }
+  claim every method { @run_seed == old @run_seed and @challenge == old @challenge }
 
   // The open county isn't also set aside, and no cell is held in one that is.
   claim not @set_aside.has(County { level: @level, seed: @seed })
   claim every _, kept in @set_aside { kept.held is none }
+
+  // The run began with the challenge's own county, so n and p can always open it.
+  claim if @challenge is some(chosen) {
+    (@level == chosen.level and @seed == @run_seed)
+      or @set_aside.has(County { level: chosen.level, seed: @run_seed })
+  }
 
 // A county's trades and record, whether it's open, set aside or not yet seen.
 spec fn App.work_in(self, county: County) -> Work {
@@ -31,11 +40,19 @@ spec fn App.work_in(self, county: County) -> Work {
   if @set_aside.get(county) is some(kept) { kept.work() } else { no_work }
 }
 
+// Whether the puzzle is the county's usual one, but for a challenge's goal on that one map.
+spec fn is_right_puzzle(puzzle: Puzzle, county: County, challenge: Challenge?) -> Bool {
+  if challenge is some(chosen) and chosen.level == county.level {
+    chosen.is_set_by(puzzle, county.seed)
+  } else {
+    puzzle == generator.generate(county.level, Int(county.seed))
+  }
+}
+
 // Whether every game is on the puzzle of the county that it's kept for.
 spec fn App.has_right_puzzles(self) -> Bool {
-  @game.puzzle == generator.generate(@level, Int(@seed)) and every county, kept in @set_aside {
-    kept.puzzle == generator.generate(county.level, Int(county.seed))
-  }
+  is_right_puzzle(@game.puzzle, @county(), @challenge)
+    and every county, kept in @set_aside { is_right_puzzle(kept.puzzle, county, @challenge) }
 }
 
 // Whether every county has the trades, record and puzzle that it had. Those fix its districts.
@@ -47,6 +64,7 @@ spec fn keeps_every_county(before: App, after: App) -> Bool {
 // Whether it's in the saved run and county, and every county has its own puzzle and its saved work.
 pub spec fn App.resumes(self, saved: Progress) -> Bool {
   @run_seed == saved.run_seed
+    and @challenge is none
     and @county() == saved.open
     and @has_right_puzzles()
     and every county: County { @work_in(county) == saved.work_in(county) }
@@ -57,10 +75,24 @@ const name_ends = ["brook", "bury", "dale", "field", "ford", "haven", "mont", "r
 
 pub fn App.new(level: Level, seed: u32) -> App {
   claim result.level == level and result.seed == seed and result.run_seed == seed
-  claim result.has_right_puzzles()
+  claim result.challenge is none and result.has_right_puzzles()
   claim result.game.puzzle == generator.generate(level, Int(seed))
 
   App { run_seed: seed, level, seed, game: Game(generator.generate(level, Int(seed))) }
+}
+
+// Starts a run at the challenge's map, unless no way is found to win this seed's county.
+pub fn App.with_challenge(challenge: Challenge, seed: u32, effort: Effort) -> App? {
+  claim if result is some(app) {
+    app.level == challenge.level
+      and app.seed == seed
+      and app.run_seed == seed
+      and app.challenge == challenge
+      and app.has_right_puzzles()
+  }
+
+  game = Game(try challenge.puzzle(seed, effort))
+  App { run_seed: seed, challenge, level: challenge.level, seed, game }
 }
 
 // Goes on with an earlier run, unless some of its work can't have come from playing.
@@ -144,13 +176,18 @@ pub fn App.previous_map(edit self) {
   if previous != @level or @seed != @run_seed { @open(previous, @run_seed) }
 }
 
-// A small map has few counties, so the next seed may put the voters just where they are now.
+// A small map has few counties, so the next seed may put the voters just where they are now. And
+// not every county can be won with a challenge's goal.
 pub fn App.another_county(edit self) {
   claim @level == old @level and @game.puzzle.voters != old @game.puzzle.voters
   claim keeps_every_county(old self, self) and @game.held is none
 
   voters = @game.puzzle.voters
-  while @game.puzzle.voters == voters { @open(@level, @seed +% 1) }
+  var seed = @seed
+  while @game.puzzle.voters == voters {
+    seed = seed +% 1
+    @open(@level, seed)
+  }
 }
 
 // If there are trades to lose, this only asks. A won county's have done their job.
@@ -177,23 +214,47 @@ pub fn App.answer_restart(edit self, is_yes: Bool) {
 
 fn App.county(self) -> County { County { level: @level, seed: @seed } }
 
-// Sets the open game aside, and takes up this county's where it was left.
+pub fn App.is_on_challenge(self) -> Bool { @challenge?.level == @level }
+
+// Sets the open game aside, and takes up this county's where it was left. It stays where it is if
+// the county is a new one of the challenge's, and no way to win it is found.
 fn App.open(edit self, level: Level, seed: u32) {
-  claim @level == level and @seed == seed
-  claim keeps_every_county(old self, self) and @game.held is none
+  claim (@level == level and @seed == seed and @game.held is none)
+    or (@challenge?.level == level and seed != @run_seed and identical(self, old self))
+  claim keeps_every_county(old self, self)
+
+  county = County { level, seed }
+  if county != @county() and not @set_aside.has(county) {
+    puzzle = new_puzzle(county, @challenge) else return
+    @set_aside[county] = Frozen.of(Game(puzzle))
+  }
 
   @game.put_down()
   @set_aside[@county()] = Frozen.of(@game)
 
   (@level, @seed, @shows_races) = (level, seed, false)
-  @game = match @set_aside.swap_remove(County { level, seed }) {
-    some(kept) => kept.value
-    none => Game(generator.generate(level, Int(seed)))
+  kept = @set_aside.swap_remove(county) else panic("every county that's been seen is set aside")
+  @game = kept.value
+}
+
+// The player waits for this, so the search is a quick one.
+fn new_puzzle(county: County, challenge: Challenge?) -> Puzzle? {
+  claim if result is some(made) {
+    is_right_puzzle(made, county, challenge)
+  } else {
+    challenge?.level == county.level
   }
+
+  if challenge is some(chosen) and chosen.level == county.level {
+    return chosen.puzzle(county.seed, :quick)
+  }
+
+  generator.generate(county.level, Int(county.seed))
 }
 
 // The game in any county, whether it's open, set aside or not yet seen.
 pub fn App.game_in(self, county: County) -> Game {
+  require @challenge is none
   claim result.work() == @work_in(county)
   claim if @has_right_puzzles() {
     result.puzzle == generator.generate(county.level, Int(county.seed))

@@ -65,6 +65,52 @@ test "a flaw in any county stops a run from being resumed" {
   expect App.resume(saved) fails FlawedCounty { county, flaw: :illegal_trade }
 }
 
+fn challenged(level: Level, seats: Int, seed: u32) -> App {
+  App.with_challenge(Challenge(level, seats), seed, :thorough) else panic("it can be won")
+}
+
+test "a challenge stays with its map, and the other seven are as usual" {
+  set_time_limit(120s)
+  var state = challenged(:pack, 2, 42)
+  first = state.game
+  for _ in 0..7 {
+    state.next_map()
+    expect not state.is_on_challenge() and state.game == App(state.level, 42).game
+  }
+
+  state.another_county()
+  expect not state.is_on_challenge() and state.game == App(:first_trade, 43).game
+  state.next_map()
+  expect state.is_on_challenge() and state.game == first and first.puzzle.goal == :gold_seats(2)
+}
+
+test "a county that can't meet the challenge is never opened" {
+  expect App.with_challenge(Challenge(:pack, 0), 43, :quick) is none
+
+  // Nor can those of seeds 44 to 46.
+  var state = challenged(:pack, 0, 42)
+  for _ in 0..2 {
+    state.another_county()
+    expect state.seed == 47 and state.game == challenged(:pack, 0, 47).game
+    state.open_map(:pack)
+  }
+}
+
+test "a challenge's county isn't offered again as a new one" {
+  var state = challenged(:first_trade, 2, repeated_seed)
+  state.another_county()
+  expect state.seed == repeated_seed + 2 and state.game.puzzle.goal == :gold_seats(2)
+}
+
+test "n and p come back to a county that only a thorough search wins" {
+  set_time_limit(120s)
+  var state = challenged(:dead_heat, 1, 92)
+  first = state.game
+  state.next_map()
+  state.previous_map()
+  expect state.level == :dead_heat and state.game == first
+}
+
 fn county_text(level: Level, seed: u32) -> Text {
   state = App(level, seed)
   made = state.game.puzzle
