@@ -214,8 +214,6 @@ pub fn App.answer_restart(edit self, is_yes: Bool) {
 
 fn App.county(self) -> County { County { level: @level, seed: @seed } }
 
-pub fn App.is_on_challenge(self) -> Bool { @challenge?.level == @level }
-
 // Sets the open game aside, and takes up this county's where it was left. It stays where it is if
 // the county is a new one of the challenge's, and no way to win it is found.
 fn App.open(edit self, level: Level, seed: u32) {

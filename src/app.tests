@@ -1,5 +1,5 @@
 import ./plan { Trade }
-import ./sketches { make_trade, sketch_of }
+import ./sketches { challenged, make_trade, sketch_of }
 
 test "the maps run in order, and then begin again with the same seed" {
   var state = App(:first_trade, 5)
@@ -65,23 +65,19 @@ test "a flaw in any county stops a run from being resumed" {
   expect App.resume(saved) fails FlawedCounty { county, flaw: :illegal_trade }
 }
 
-fn challenged(level: Level, seats: Int, seed: u32) -> App {
-  App.with_challenge(Challenge(level, seats), seed, :thorough) else panic("it can be won")
-}
-
 test "a challenge stays with its map, and the other seven are as usual" {
   set_time_limit(120s)
   var state = challenged(:pack, 2, 42)
   first = state.game
   for _ in 0..7 {
     state.next_map()
-    expect not state.is_on_challenge() and state.game == App(state.level, 42).game
+    expect state.game == App(state.level, 42).game
   }
 
   state.another_county()
-  expect not state.is_on_challenge() and state.game == App(:first_trade, 43).game
+  expect state.game == App(:first_trade, 43).game
   state.next_map()
-  expect state.is_on_challenge() and state.game == first and first.puzzle.goal == :gold_seats(2)
+  expect state.game == first and first.puzzle.goal == :gold_seats(2)
 }
 
 test "a county that can't meet the challenge is never opened" {

@@ -1,8 +1,30 @@
 // What each map says to the student.
+import ./challenge { Challenge }
 import ./election { county_vote }
 import ./game { Game }
 import ./goal { close_percent }
 import ./level { Level }
+
+pub data Lesson { title: Text, goal: Text, advice: Text, takeaway: Text }
+
+// A challenge's map says none of its usual words, since they're about another goal.
+pub fn Lesson.new(level: Level, played: Game, challenge: Challenge?) -> Lesson {
+  if challenge is some(chosen) and chosen.level == level {
+    return Lesson {
+      title: "Challenge",
+      goal: "Make the seats Gold {chosen.seats}, Purple {level.districts - chosen.seats}.",
+      advice: "Same voters, new goal.",
+      takeaway: "Nobody changed a vote. Drawing lines to pick the winner is gerrymandering.",
+    }
+  }
+
+  Lesson {
+    title: title(level),
+    goal: goal_text(played),
+    advice: advice(level),
+    takeaway: takeaway(level),
+  }
+}
 
 pub table title(level: Level) -> Str {
   :first_trade   => "One trade"
@@ -31,7 +53,7 @@ pub fn goal_text(played: Game) -> Text {
 }
 
 // Shown during play.
-pub table advice(level: Level) -> Str {
+table advice(level: Level) -> Str {
   :first_trade   => "One trade is enough. Which Gold cell isn't helping to win a seat?"
   :pack          => "Three cells of five win a seat. Crowd Purple into the districts you give up."
   :fair_share    => "Gold has two votes in five, and no seat. Count the dots, since cells are mixed."
@@ -43,7 +65,7 @@ pub table advice(level: Level) -> Str {
 }
 
 // Shown after a win.
-pub table takeaway(level: Level) -> Str {
+table takeaway(level: Level) -> Str {
   :first_trade   => "Nobody changed a vote. Drawing lines to pick the winner is gerrymandering."
   :pack          => "That's packing: a district won by a landslide wastes all its extra votes."
   :fair_share    => "Seats don't follow votes by themselves. Even a fair result is drawn."

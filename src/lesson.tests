@@ -33,6 +33,25 @@ test "the goal on the screen is the goal that wins, for every count that a map c
   }
 }
 
+test "a challenge is won by just the seats that its words give, for every count that a map could have" {
+  set_time_limit(120s)
+  level = each(Level.all)
+  counts = possible_counts(level)
+  for seats in 0..=level.districts {
+    chosen = Challenge(level, seats) catch _ { continue }
+    played = Game(
+      chosen.puzzle(42, :quick) else chosen.puzzle(45, :quick) else panic("neither can be won")
+    )
+    told = Lesson(level, played, chosen).goal
+    for races in counts {
+      gold = races.count(race => race.gold > race.purple)
+      purple = races.count(race => race.purple > race.gold)
+      expect played.puzzle.goal.is_met(races)
+        == (told == "Make the seats Gold {gold}, Purple {purple}.")
+    }
+  }
+}
+
 test "what's said after a win is true of every way to win" {
   level = each(Level.all)
   wins = possible_counts(level).filter(races => level.goal.is_met(races))

@@ -1,7 +1,10 @@
 // Builds maps and keys from text, for the tests of several modules.
+import ./app { App }
+import ./challenge { Challenge }
 import ./election { GoldVotes }
 import ./game { Game }
 import ./grid { Grid }
+import ./level { Level }
 import ./plan { Plan, Trade }
 import ./puzzle { Puzzle }
 
@@ -23,6 +26,11 @@ pub fn three_row_puzzle() -> Puzzle {
   start = plan_of(["AAAAA", "BBBBB", "CCCCC"])
   voters = voters_of(["33330", "33000", "00000"])
   Puzzle.of(start, voters, :most_seats, [Trade { first: 0, second: 9 }]) else panic("it's winnable")
+}
+
+// A run as `--map`, `--seats` and `--seed` start it.
+pub fn challenged(level: Level, seats: Int, seed: u32) -> App {
+  App.with_challenge(Challenge(level, seats), seed, :thorough) else panic("it can be won")
 }
 
 // Moves the cursor to each of the trade's cells, and picks it.

@@ -3,7 +3,7 @@ import extra/term_ui as ui
 import extra/tui { Key, Run }
 import ./app { App }
 import ./help_view
-import ./lesson
+import ./lesson { Lesson }
 import ./level { Level }
 import ./palette
 import ./play_view
@@ -49,16 +49,12 @@ fn show_map(edit state: App, saving: Saving) {
     false
   })
 
-  header(state, saving)
+  words = Lesson(state.level, state.game, state.challenge)
+  header(state, words, saving)
   if state.game.is_won() {
-    win_view.show(state.game, edit state.shows_races, lesson.takeaway(state.level), way_back(state))
+    win_view.show(state.game, edit state.shows_races, words.takeaway, way_back(state))
   } else {
-    play_view.show(
-      edit state.game,
-      lesson.advice(state.level),
-      way_back(state),
-      state.asks_to_restart,
-    )
+    play_view.show(edit state.game, words.advice, way_back(state), state.asks_to_restart)
   }
 
   if ui.is_pressed(:char('r')) { state.request_restart() }
@@ -68,17 +64,17 @@ fn show_map(edit state: App, saving: Saving) {
   if ui.is_pressed(:char('?')) { state.shows_help = true }
 }
 
-fn header(state: App, saving: Saving) {
+fn header(state: App, words: Lesson, saving: Saving) {
   place = "Map {state.level.number()} of {Level.all.size}"
   ui.styled_text([
-    Run { text: "{place}: {lesson.title(state.level)}", style: palette.strong },
+    Run { text: "{place}: {words.title}", style: palette.strong },
     Run { text: "  {state.county_name()}, seed {state.seed}", style: palette.faint },
     Run {
       text: if saving is :failed(_) { "  {unsaved_warning}" } else { "" },
       style: palette.warning,
     },
   ])
-  ui.label("Goal: {lesson.goal_text(state.game)}", style: palette.strong)
+  ui.label("Goal: {words.goal}", style: palette.strong)
 }
 
 // Tells a student who has left the class's counties how to rejoin them.
