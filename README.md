@@ -13,6 +13,7 @@ vote share, shut a party out, use a tie, or make every race close.
     stet build
     tmp/main
     tmp/main --map 3 --seed 42
+    tmp/main --map 2 --seats 2 --seed 42
     tmp/main --seed 42 --save ada.json
     tmp/main --report ada.json > ada.txt
 
@@ -36,6 +37,31 @@ and without `--save` nothing is written.
 Each cell holds three voters, `●` for Gold and `○` for Purple. The held cell is marked `#`, the
 cells that it can be traded for `+`, a hint `?`, and the cells that a refused trade would strand
 `X`.
+
+## Drawing one county several ways
+
+`--seats N` gives the map that `--map` names a new goal: Gold wins exactly N seats, and Purple wins
+all the others. The voters and the first map stay the same, so a class can draw one county three
+ways:
+
+    tmp/main --map 2 --seed 42 --seats 3    # for Gold
+    tmp/main --map 2 --seed 42 --seats 0    # for Purple
+    tmp/main --map 2 --seed 42 --seats 2    # fairly
+
+That map is a "Challenge" for the whole run, in every county, and the other seven are as usual. The
+option is for a demonstration, so it doesn't go with `--save` or `--report`.
+
+Every puzzle has to be winnable, and not won already. So N is refused if Gold has that many seats on
+the first map, or has too few votes or too many. That leaves these:
+
+| Map | 1 | 2 | 3 | 4 | 5 | 6 | 7 | 8 |
+|-|-|-|-|-|-|-|-|-|
+| N | 0, 2 | 0, 2, 3 | 1, 2, 3 | 0, 1, 3 | 1, 3 | 0, 1, 3, 4 | 0, 1, 3, 4 | 0, 1, 3, 4, 5 |
+
+A map's lowest or highest N can still be impossible in a county, because of where its voters live.
+A `--seed` is refused if the solver finds no way to win, which can take a few seconds, and once in a
+while it misses a way that exists. c goes on to a county for which it quickly finds one, and so does
+starting with no `--seed`.
 
 ## Saving and handing in
 
@@ -123,6 +149,7 @@ and the solver can't overflow or index out of range, which is checked as the pro
 | grid, pieces, plan, election, goal, puzzle | The rules |
 | replay | What it means to play a list of trades, for the proofs |
 | level, generator, solver | Inventing counties that can be won |
+| challenge | The goal that `--seats` sets, and which counties can have it |
 | game, record, app | The state of play, in one county and in the whole run |
 | progress, save_file, locked_file | What's saved, and the file that keeps it |
 | report, waste | The report, and its wasted votes and efficiency gap |

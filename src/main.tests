@@ -57,3 +57,23 @@ test "a map that doesn't exist is refused" {
   Env.arguments = ["--map", each("0", "9")]
   expect main() == 2 and Log.lines.any(line => line.contains("from 1 to 8"))
 }
+
+test "--seats gives the map its goal, after the help" {
+  run_as_written()
+  Env.arguments = ["--map", "2", "--seats", "2", "--seed", "42"]
+  Stdin.after(1s, " ")
+  Stdin.after(2s, "q")
+  expect main() == 0 and Stdout.out.contains("Press Space to play.")
+  expect Stdout.out.contains("Map 2 of 8: Challenge") and Stdout.out.contains("Fernmont County")
+  expect Stdout.out.contains("Make the seats Gold 2, Purple 3.")
+}
+
+test "with no --seed, a seed whose county can't meet --seats is passed over" {
+  run_as_written()
+  Env.arguments = ["--map", "1", "--seats", "0"]
+  Random.below.answer_next(46)
+  Random.below.answer_next(45)
+  Stdin.after(1s, " ")
+  Stdin.after(2s, "q")
+  expect main() == 0 and Stdout.out.contains("seed 45")
+}
