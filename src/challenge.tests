@@ -1,6 +1,5 @@
-import ./counts { possible_counts }
+import ./counts { can_shut_gold_out, possible_counts }
 import ./election { count_races, count_seats }
-import ./plan { Plan, Trade }
 
 test "a number of seats is accepted just if some count gives it, and the first map doesn't" {
   set_time_limit(120s)
@@ -44,22 +43,6 @@ test "each goal that's accepted has a county within a few seeds, whose solution 
     won = count_seats(count_races(current, made.voters))
     expect won.gold == seats and won.purple == level.districts - seats
   }
-}
-
-// Tries every trade on every map that can be reached, without the solver.
-fn can_shut_gold_out(made: Puzzle) -> Bool {
-  var waiting: List<Plan> = [made.start], seen = Set.of([made.start.owners])
-  while waiting.pop() is some(current) {
-    if count_races(current, made.voters).all(race => race.purple > race.gold) { return true }
-    for first in 0..made.voters.size {
-      for second in 0..first {
-        next = current.after(Trade { first, second }) else continue
-        if seen.add(next.owners) { waiting.push(next) }
-      }
-    }
-  }
-
-  false
 }
 
 test "on the smallest map, a county is passed over only if it can't be won" {

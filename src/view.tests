@@ -1,4 +1,5 @@
 // A Session runs the view with no terminal.
+import ./counts { can_shut_gold_out }
 import ./election { GoldVotes, count_races, count_seats }
 import ./generator
 import ./plan { Plan, Trade }
@@ -581,6 +582,7 @@ test "a challenge on the largest map fits, in play and after a win" {
 // src/app. It remembers each county as a list of trades, a count of hints and a list of every win.
 type Model {
   run_seed: u32,
+  shuts_gold_out: Bool = false,  // Whether the run began with --map 1 --seats 0.
   map: Int = 1,
   seed: u32,
   trades: Map<(Int, u32), List<Trade>> = Map(),
@@ -591,6 +593,8 @@ type Model {
 }
 
 fn Model.puzzle(self) -> Puzzle { generator.generate(Level.all[@map - 1], Int(@seed)) }
+
+fn Model.is_challenge(self) -> Bool { @shuts_gold_out and @map == 1 }
 
 fn Model.made(self) -> List<Trade> { @trades.get((@map, @seed)) else [] }
 
@@ -614,7 +618,9 @@ fn Model.press(edit self, key: Str, is_won: Bool) {
     "p" => (@map, @seed) = (max(@map - 1, 1), @run_seed)
     "c" => {
       voters = @puzzle().voters
-      while @puzzle().voters == voters { @seed = @seed +% 1 }
+      while @puzzle().voters == voters or (@is_challenge() and not can_shut_gold_out(@puzzle())) {
+        @seed = @seed +% 1
+      }
     }
     "h" if not is_won => if @marked.add((@map, @seed)) { @hints.increment((@map, @seed)) }
     "u" if not is_won and not @made().is_empty() => @set_trades(@made()[..@made().size - 1])
@@ -681,5 +687,30 @@ test "after any keys, each county has just the trades and record that the model 
     expect screen.starts_with("Map {model.map} ") and screen.lines()[0].ends_with(" {model.seed}")
     expect screen.contains("go back to seed {seed}.") == (model.seed != seed)
     expect screen.contains(question) == model.is_asking
+  }
+}
+
+test "after any keys, a challenge's goal is on its map alone, in the counties that the model gives" (
+  steps: Steps,
+) {
+  set_time_limit(120s)
+  seed: u32 = 45  // The next seed's county can't be won.
+  var state = challenged(:first_trade, 0, seed)
+  var model = Model { run_seed: seed, seed, shuts_gold_out: true }
+  for step in steps {
+    take_step(edit state, edit model, step)
+    (made, usual) = (state.game.puzzle, model.puzzle())
+    expect made.start == usual.start and made.voters == usual.voters
+    expect state.game.history == model.made() and state.game.record == model.record()
+
+    screen = type_keys(edit state, "")
+    expect screen.starts_with("Map {model.map} ") and screen.lines()[0].ends_with(" {model.seed}")
+    expect screen.contains("Challenge") == model.is_challenge() and not screen.contains("…")
+    if model.is_challenge() {
+      races = true_races(state.game.current, made.voters)
+      expect screen.contains("You won") == races.all(race => race.ends_with("Purple"))
+    } else {
+      expect made == usual
+    }
   }
 }

@@ -5,8 +5,8 @@ import settings
 import ./terminals { Running }
 
 fn main() {
-  program = settings.program("PROGRAM") else panic("PROGRAM isn't set")
-  var game = Running.start(program, rows: 24)
+  program = settings.text("PROGRAM") else panic("PROGRAM isn't set")
+  var game = Running.start("{program}", rows: 24)
   game.press("", "Press Space to play")
   game.press(" ", "Map 1 of 8")
 
@@ -20,4 +20,16 @@ fn main() {
   game.press("n", "Map 2 of 8")
   game.press("q", "")
   game.expect_exit(0)
+
+  // Shutting Gold out of the last map is the hardest challenge. Seed 43's county can't meet it.
+  var hardest = Running.start("{program} --map 8 --seats 0 --seed 42", rows: 22)
+  hardest.press("", "Press Space to play")
+  hardest.press(" h", "You can win in at most 39 trades")
+  hardest.press("c", "seed 44")
+  hardest.press("q", "")
+  hardest.expect_exit(0)
+
+  var refused = Running.start("{program} --map 2 --seats 0 --seed 43", rows: 22)
+  refused.press("", "found no way to win")
+  refused.expect_exit(2)
 }
