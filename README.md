@@ -89,8 +89,11 @@ false. **The count of hints is taken on trust:** a student who edits the file ca
 - Each race counts the voters of its own cells, once each, and so does the preview of a trade. The
   party with more votes gets the seat, and a tie goes to neither.
 - A map is won exactly when that count meets its goal, for each of the four kinds of goal.
-- Every puzzle can be won by legal trades in par, has its level's goal, and isn't won already. The
-  generator checks each one as it's made and drops any that fails, and that check is proved right.
+- Every puzzle can be won by legal trades in par, and isn't won already. Each one is checked as it's
+  made and dropped if it fails, and that check is proved right.
+- A challenge's map is won exactly when Gold has the chosen seats and Purple all the others, in each
+  of its counties. Those have their usual voters and first map. Every other map has its usual
+  puzzle, with its level's goal.
 - Playing a puzzle never changes its voters, its goal or its first map.
 - The map is always the first one after the trades that haven't been undone. Undo takes back just
   the last of them and can't panic, and restart goes back to the first map.
@@ -98,8 +101,8 @@ false. **The count of hints is taken on trust:** a student who edits the file ca
   leaves one trade fewer on that way, and asking again never adds any.
 - Asking for another county never gives the same voters in the same places. Each is checked as it's
   made, and skipped if it's a repeat.
-- Going to another map or county leaves every county with its own puzzle, and the trades and record
-  that it had, and no cell is held on arrival.
+- Going to another map or county leaves every county with its own voters, first map and goal, and
+  the trades and record that it had, and no cell is held on arrival.
 - The next map and the previous one always open with the seed that the run started with. The first
   map comes after the last, and going back from the first stays on the first.
 - A restart asks first exactly when the county has trades and isn't won, and then only a yes drops
@@ -127,7 +130,12 @@ and the solver can't overflow or index out of range, which is checked as the pro
 **Only tested:**
 - That the generator soon finds a puzzle, with the level's size, first seats and share of the vote.
 - That a seed keeps its counties. Those of four seeds, on every map, are in src/golden.
-- That the goal in words is the goal that wins, on every count that each map's voters could give.
+- That the goal in words is the goal that wins, on every count that each map's voters could give,
+  with or without `--seats`.
+- That `--seats` reaches the game, which values of it are refused, and that a county is soon found
+  for each of the others. That a county is passed over only if it can't be won is tested on map 1
+  alone, against a search of every map that can be reached. It isn't always so on larger maps.
+- That a challenge's county has its usual name, and the same par however it's reached.
 - The keys, including that a won map takes no undo, and that every key but y withdraws the question
   about restarting. Random keys are checked against a model of each county's trades and record.
 - That a county comes back with its cursor and its hint.

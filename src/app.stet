@@ -1,6 +1,7 @@
 // The program's state: which county is open, and the game in each one that's been opened.
 import random
 import ./challenge { Challenge, Effort }
+import ./election { races_of }
 import ./game { Flaw, Game }
 import ./generator
 import ./level { Level }
@@ -68,6 +69,19 @@ pub spec fn App.resumes(self, saved: Progress) -> Bool {
     and @county() == saved.open
     and @has_right_puzzles()
     and every county: County { @work_in(county) == saved.work_in(county) }
+}
+
+// A challenge's map is won exactly when Gold has the seats that were chosen, and Purple the others.
+pub proof fn challenge_is_won_by_its_seats(app: App, chosen: Challenge) {
+  require app.has_right_puzzles() and app.challenge == chosen and app.level == chosen.level
+
+  claim if app.game.is_won() returns is_won {
+    shown = app.game.current
+    races = races_of(shown.grid, shown.owners, shown.district_count, app.game.puzzle.voters)
+    is_won
+      == (races.count(race => race.gold > race.purple) == chosen.seats
+        and races.count(race => race.purple > race.gold) == races.size - chosen.seats)
+  }
 }
 
 const name_starts = ["Ash", "Bram", "Cold", "Elder", "Fern", "Har", "Mill", "Oak", "Stone", "Wren"]
