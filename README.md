@@ -82,8 +82,8 @@ false. **The count of hints is taken on trust:** a student who edits the file ca
 - Every district always has the same number of cells, and is in one piece. Corners don't count.
 - Until the map is won, a trade between two districts is made exactly when it leaves every district
   in one piece. It moves just those two cells, and a refused trade moves none.
-- A refusal strands at least one cell, and just those outside the largest piece of their district.
-  Between equal pieces, the one that starts first in reading order stays.
+- A refused trade names the cells that it would strand, and there's at least one. They're all those
+  outside their district's largest piece, or the first in reading order if several are as large.
 - Each cell is given the right mark. `X` is for the cells that the refused trade would strand, and
   `+` for all those that the held cell can be traded for, unless they have another mark.
 - Each race counts the voters of its own cells, once each, and so does the preview of a trade. The
@@ -97,35 +97,36 @@ false. **The count of hints is taken on trust:** a student who edits the file ca
 - Playing a puzzle never changes its voters, its goal or its first map.
 - The map is always the first one after the trades that haven't been undone. Undo takes back just
   the last of them and can't panic, and restart goes back to the first map.
-- Until the map is won there's always a trade to hint, and it begins a legal way to win. Making it
-  leaves one trade fewer on that way, and asking again never adds any.
-- Asking for another county never gives the same voters in the same places. Each is checked as it's
-  made, and skipped if it's a repeat.
+- Until the map is won there's always a trade to hint, and it begins a legal way to win. Making that
+  trade shortens the way by one, and asking for another hint never lengthens it.
+- Asking for another county never gives the same voters in the same places as the one being left.
+  Each is checked against that one alone, so an earlier county's voters can come up again.
 - Going to another map or county leaves every county with its own voters, first map and goal, and
-  the trades and record that it had, and no cell is held on arrival.
+  the trades, hint count and best win that it had. No cell is held on arrival.
 - The next map and the previous one always open with the seed that the run started with. The first
   map comes after the last, and going back from the first stays on the first.
 - A restart asks first exactly when the county has trades and isn't won, and then only a yes drops
   them. It changes no other county.
-- No move in a county, including undo and restart, lowers its hints or worsens its best win. A hint
-  counts just when it marks a trade and none was marked. A win becomes the best just when there's
-  none yet, or it has fewer hints, or as many hints and fewer trades.
+- No move in a county, including undo and restart, lowers its count of hints or worsens its best
+  win. Asking for a hint adds one to the count, unless one is showing already or the map is won.
+- A win becomes the best exactly when it's the first, or has fewer hints than the best so far, or as
+  many hints and fewer trades.
 - A best win is reached by legal trades from its county's first map, even if it came from a file.
   The final map that's worked out for the report is the one after those trades, and meets the goal.
-- The text that's made for a save has the run's seed, the open county and every county's trades and
-  record. If it's accepted when it's read, it gives just those back, each on its county's own
-  puzzle.
-- From a map's races, each party's wasted votes follow the report's rule. From those and the number
-  of votes, the gap is rounded to the nearest percent, halves up, and favors the party that wasted
-  fewer.
+- The text of a save has the run's seed, the open county, and every county's trades, hint count and
+  best win. If the game accepts that text later, it gets just those back, each in its own county.
+- A party's wasted votes are all those in districts that it loses or ties, and those beyond the
+  smallest majority where it wins. The efficiency gap is their difference as a share of all votes,
+  to the nearest percent, halves up, and favors the party that wasted fewer.
 - The size that's chosen for a map's cells fits the space, with room for their voters and marks if
   that space has it.
 
 **Where the proofs stop:** they end at the state of play, the text of a save, the report's figures,
 the list of marks and the size of a cell. So they don't cover which key does what, the disk, or how
-anything is drawn or printed. Apart from undo's, they're about calls that return. It isn't proved
-that the search for a county ever ends, and nothing limits its tries. Nor is it proved that counting
-and the solver can't overflow or index out of range, which is checked as the program runs.
+anything is drawn or printed. They say what's true once an action has finished, and only undo is
+proved never to panic. It isn't proved that the search for a county ever ends, and nothing limits
+its tries. Nor is it proved that counting and the solver can't overflow or index out of range, which
+is checked as the program runs.
 
 **Only tested:**
 - That the generator soon finds a puzzle, with the level's size, first seats and share of the vote.
