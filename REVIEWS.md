@@ -36,9 +36,9 @@ the work that was copied in is gone from it.
 
 ### What else was tried, with no bug found
 All of it was with the built program, on a terminal from 80 by 22 to 211 by 57.
-- 49 games, on every map and every N that `--seats` takes: up to 40 random trades, and then hints to
-  the win. Borders, races, stranded cells, the moment of winning, the hint count and the report's
-  wasted votes all matched a separate model.
+- 49 games, on every map, and with every N that `--seats` takes on seed 42: up to 40 random trades,
+  and then hints to the win. Borders, races, stranded cells, the moment of winning, the hint count
+  and the report's wasted votes all matched a separate model.
 - Reports on 1,001 seeds, including 0 and the largest. All eight counties took 3 s at worst.
 - N from 0 to 7 on every map, against README.md's table, and the ticket's refusals.
 - Saves that are damaged, doubled, reformatted or false; links, pipes, devices and folders; and long
