@@ -83,7 +83,8 @@ false. **The count of hints is taken on trust:** a student who edits the file ca
 - Until the map is won, a trade between two districts is made exactly when it leaves every district
   in one piece. It moves just those two cells, and a refused trade moves none.
 - A refused trade names the cells that it would strand, and there's at least one. They're all those
-  outside their district's largest piece, or the first in reading order if several are as large.
+  outside their district's largest piece. Between equal pieces, the one that starts first in reading
+  order counts as the largest.
 - Each cell is given the right mark. `X` is for the cells that the refused trade would strand, and
   `+` for all those that the held cell can be traded for, unless they have another mark.
 - Each race counts the voters of its own cells, once each, and so does the preview of a trade. The
