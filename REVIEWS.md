@@ -48,3 +48,54 @@ All of it was with the built program, on a terminal from 80 by 22 to 211 by 57.
 - The restart question with other keys, a paste and a resize, and keys typed ahead of a win.
 
 Not tried: a full disk, and a file that the player has no permission to write.
+
+## 2027-01-06, a second review, at b2a018c
+
+This looked where the review above didn't. The code hasn't changed since, so its bug is still open.
+
+### Bug: after c is held down, Ctrl-C doesn't stop the game for a minute and a half
+
+Input:
+1. Run `tmp/main --map 8 --seats 0 --seed 42`, at 80 by 22, and press Space.
+2. Hold c for four seconds, which was sent as 120 presses, 30 a second.
+3. Press Ctrl-C.
+
+The right answer: the game ends within a few seconds. Ctrl-C is how a teacher gets out of a program
+that seems stuck, and nobody will play the counties that it's still searching for.
+
+What it did: it ended 87 s after Ctrl-C. Its top line changed once in that time, and not at all for
+the last 74 s. With q in place of Ctrl-C it took 86 s, and without `--seats` it took 14 s. It's only
+a wait, and no work was seen to be lost.
+
+### For the owner to decide
+- **A challenge's par can be three times the shortest way.** `--map 5 --seats 1 --seed 93` has par
+  40, and a separate search won it in 13. `--map 3 --seats 3 --seed 24` has par 16, and takes 7.
+  NOTES.md says that par may be beaten, but a teacher might judge a lesson's length by it.
+- **README.md's three-way lesson on map 2 works for under half of the seeds tried.** `--map 2
+  --seats 0` was refused for 55 of seeds 0 to 99, and rightly, since none of those can be won. The
+  refusal says "try another seed". Should it name one that works?
+- **A link that's changed during play isn't noticed.** Run `--seed 42 --save link`, where `link` is
+  a symbolic link to `d/b`. Delete the link, point it elsewhere or move another save over it, and
+  press n, h and q. There's no warning, and it exits with 0. The work is safe in `d/b`, but `link`
+  no longer leads to it. Does rule 11 promise the work under the name that was given?
+- **A hard link to a save is left behind.** After `ln a b`, a game on `b` leaves `a` with the old
+  work, and a game on one doesn't keep out a game on the other. NOTES.md says "by whatever path".
+
+### What else was tried, with no bug found
+All of it was with the built program.
+- 1,500 challenges: every N that maps 2 to 6 take, on seeds 0 to 99, against a separate search of
+  every map that can be reached. Each one offered can be won within par, and has its usual voters
+  and first map. None of the 97 that were refused can be won.
+- 30 long games on maps 4 to 8. Nine were won by chance. The others had 100 to 1,000 random trades,
+  were quit and resumed with the same borders, and were won by hints, which took about 0.1 s at
+  worst. Their reports gave the right numbers of trades and hints.
+- A full or failing disk, by injecting errors into writing, syncing and renaming (51 runs), and by
+  a limit on file size. A file or folder that can't be read or written, at the start and in play.
+  Each was refused or warned of, and the work was saved once the fault had gone.
+- Three games started at once on one file, 100 times, of which just one ran each time.
+- Signals and closing the terminal while keys were waiting, chains of links, paths with `.` and
+  `..`, a save's mode, closed or redirected input and output, and a report piped into a report.
+- Terminals from 1 by 1 to 1,000 by 400, in play and after a win; 16 colors and none; and other
+  terminals' key codes, mouse reports, bad UTF-8 and control keys.
+
+Not tried: a save on a network drive, or on a FAT memory stick.
