@@ -3,10 +3,11 @@ import json
 import extra/term_ui as ui
 import extra/tui
 import server/scenarios {
-  HostProcess, becomes_true, power_loss, wait, read_file, run_command, set_disk_fault,
-  start_command, write_file,
+  HostProcess, becomes_true, main_host, remove_file, power_loss, wait, read_file, run_command,
+  set_disk_fault, start_command, write_file,
 }
 import ./app { App }
+import ./disks { write_in_place }
 import ./main
 import ./progress { Progress }
 import ./sketches { with_arrows }
@@ -289,6 +290,64 @@ test "a trade that was shown with no warning outlasts a failing disk and a power
     now = screen_of(start_game("--save a"))
     was_promised = last_seen.contains("Trades 2,") and not last_seen.contains("isn't saved")
     expect now.contains("Trades 2,") or (now.contains("Trades 1,") and not was_promised)
+  })
+}
+
+// Starts a game on a new save, and wins its first map.
+fn start_and_win(save: Str) -> HostProcess {
+  game = start_game("--save {save} --seed 42")
+  press(game, trade((1, 4), (3, 4)), "You won in 1 trade.")
+  game
+}
+
+// Makes a save of another seed, named "other", and returns what's in it.
+fn make_other_save() -> Text {
+  quit(start_game("--save other --seed 7"))
+  contents_of("other")
+}
+
+fn contents_of(name: Str) -> Text { read_file(name) else panic("{name} is missing") }
+
+// Changes the file in place, as cp does.
+fn copy_over_save(contents: Str) {
+  main_host().run_function(() => write_in_place("a", contents) catch e { panic("{e}") })
+}
+
+fn expect_unsaved_exit(game: HostProcess) {
+  game.type_text("q")
+  expect game.wait_for_exit(1s) == 1
+  expect (game.stderr() + game.terminal_output()).contains("your work isn't saved")
+}
+
+test "a save that's copied over the open file is kept, with a warning" with scenarios {
+  set_time_limit(120s)
+  scenarios.run(main.main, autostart: false, () => {
+    quit(start_and_win("home"))
+    game = start_game("--save a --seed 42")
+    copy_over_save(contents_of("home"))
+    press(game, "n", "Work isn't saved!")
+    expect_unsaved_exit(game)
+    expect read_file("a") == read_file("home")
+  })
+}
+
+test "a copy of the game's own save brings no warning, and deleting another's ends one"
+    with scenarios {
+  set_time_limit(120s)
+  scenarios.run(main.main, autostart: false, () => {
+    other = make_other_save()
+    game = start_and_win("a")
+    copy_over_save(contents_of("a"))
+    press(game, "n", "Map 2")
+    expect not screen_of(game).contains("isn't saved")
+
+    copy_over_save(other)
+    press(game, "p", "Work isn't saved!")
+    remove_file("a")
+    press(game, "n", "Map 2")
+    expect not screen_of(game).contains("isn't saved")
+    quit(game)
+    expect report().contains("Seed 42: 1 of 8 maps won")
   })
 }
 
