@@ -1,4 +1,5 @@
 import system { FakeDisk }
+import ./disks { write_in_place }
 import ./plan { Trade }
 import ./sketches { make_trade }
 
@@ -81,4 +82,89 @@ test "after a failure, a change tries again and so does finishing, but nothing e
   }
 
   expect file.saving == :saved and decode(io.read("a")).progress() == state.progress()
+}
+
+// What someone else might put in the save's place.
+type Contents = empty | latest | earlier | cut_short | added_to | same_size | another_run
+
+type Step = play | delete | copy_in(Contents) | move_in(Contents) | start_rival | stop_rival
+type Steps = List<Step> where it.size <= 20
+
+// A game that's saving to "a", and what's needed to say whether it may. `rival` is a second game.
+type Desk {
+  file: SaveFile,
+  progress: Progress,
+  written: List<Text>,
+  rival: (LockedFile, io.File)? = none,
+}
+
+fn Desk.new() -> Desk {
+  var (file, _) = open("a")
+  progress = some_work().progress()
+  file.keep(progress)
+  Desk { file, progress, written: [some_work_saved] }
+}
+
+fn Desk.latest(self) -> Text { @written[@written.size - 1] }
+
+fn Desk.text_of(self, contents: Contents) -> Text {
+  match contents {
+    :empty => ""
+    :latest => @latest()
+    :earlier => @written[max(@written.size - 2, 0)]
+    :cut_short => @latest()[..20]
+    :added_to => @latest() + "\n"
+    :same_size => @latest().replace(`"hints":1`, `"hints":0`)
+    :another_run => encode(App(:first_trade, 7).progress())
+  }
+}
+
+fn text_at(path: Path) -> Text {
+  io.read_text(path) catch io.Error { reason: :missing, .. } { "" }
+}
+
+fn Desk.may_save(self) -> Bool {
+  if @rival is some((_, used)) and io.stat("a") is some(found) and found.is_same_file(used.stat()) {
+    return false
+  }
+
+  text_at("a") == "" or text_at("a") == @latest()
+}
+
+// Either the work is under its name and others are kept out, or that's untouched and the save
+// fails.
+fn Desk.check_save(edit self, save: fn(edit SaveFile, Progress)) {
+  (before, may_save) = (text_at("a"), @may_save())
+  save(edit @file, @progress)
+  if may_save {
+    expect @file.saving == :saved and text_at("a") == encode(@progress)
+    expect LockedFile.open("a") fails :in_use
+    @written.push(encode(@progress))
+  } else {
+    expect @file.saving is :failed(_) and text_at("a") == before
+  }
+}
+
+fn Desk.take_step(edit self, step: Step) {
+  match step {
+    :play => {
+      @progress.open.seed += 1
+      @check_save((edit file, progress) => file.keep(progress))
+    }
+    :delete => io.remove("a")
+    :copy_in(contents) => write_in_place("a", @text_of(contents))
+    :move_in(contents) => {
+      io.save("moved", @text_of(contents))
+      io.rename("moved", "a")
+    }
+    :start_rival => @rival = (LockedFile.open("a") catch :in_use { return }, io.open("a"))
+    :stop_rival => @rival = none
+  }
+}
+
+test "whatever is done to the file, the work is saved there unless that would lose another's" (
+  steps: Steps,
+) {
+  var desk = Desk()
+  for step in steps + [Step.play] { desk.take_step(step) }
 }
