@@ -32,8 +32,16 @@ pub fn LockedFile.open(name: Path) -> LockedFile {
   LockedFile { path, contents: file.read_all(), file }
 }
 
+// Fails, and changes nothing, if that would lose what someone else has written.
 pub fn LockedFile.replace(edit self, contents: [u8]) {
-  if not is_at(@file, @path) { @take_back() }
+  if is_at(@file, @path) {
+    @contents = @check_contents(@file)
+  } else {
+    // The file has been moved, deleted or replaced. Another's is left unlocked, for them to use.
+    file = open_alone(@path)
+    @contents = @check_contents(file)
+    @file = file
+  }
 
   @last_tried = contents
   @file = file_details.with_parent(@path, (folder, name) => {
@@ -51,13 +59,18 @@ pub fn LockedFile.replace(edit self, contents: [u8]) {
   @contents = contents
 }
 
-// The file has been moved, deleted or replaced. Whatever has its name now may be someone's work.
-fn LockedFile.take_back(edit self) {
-  file = open_alone(@path)
-  found = file.read_all()
-  if not found.is_empty() and found != @contents and found != @last_tried { fail Conflict.replaced }
-  @file = file
-  @contents = found
+// Fails unless the file is empty or has just what was last written, which it returns. A lock only
+// keeps other games out, so even the file that's held may have been written to, as cp does.
+fn LockedFile.check_contents(self, file: io.File) -> List<u8> {
+  found = file.read_all(
+    max_bytes: max(@contents.size, @last_tried.size)
+  ) catch io.Error { reason: :too_large, .. } {
+    fail Conflict.replaced
+  }
+
+  if found.is_empty() { return @contents }
+  if found != @contents and found != @last_tried { fail Conflict.replaced }
+  found
 }
 
 fn open_alone(path: Path) -> io.File {

@@ -1,5 +1,6 @@
 import system { FakeDisk }
 import tasks
+import ./disks { write_in_place }
 
 with Fs, Disk, FileInfo, FileControl = FakeDisk.new()
 
@@ -68,6 +69,18 @@ test "another's file that has taken the name is left alone" {
   _ = take second
   expect first.replace("two") fails :replaced
   expect io.read_text("a") == "theirs"
+}
+
+test "what was last written is still known after a save to an emptied file has failed" {
+  var file = holding("a", "one")
+  write_in_place("a", "")
+  Fs.free_bytes = 0
+  expect file.replace("two") fails io.Error { reason: :full, .. }
+
+  Fs.free_bytes = 1_000_000
+  write_in_place("a", "one")
+  file.replace("three")
+  expect io.read_text("a") == "three"
 }
 
 test "wherever a save fails, the file is whole, and the next save works" {
