@@ -1,4 +1,5 @@
 // These tests run copies of the real main on a simulated machine, which has a disk and terminals.
+import io
 import json
 import extra/term_ui as ui
 import extra/tui
@@ -313,9 +314,8 @@ fn copy_over_save(contents: Str) {
   main_host().run_function(() => write_in_place("a", contents) catch e { panic("{e}") })
 }
 
-fn expect_unsaved_exit(game: HostProcess) {
-  game.type_text("q")
-  expect game.wait_for_exit(1s) == 1
+fn expect_unsaved_exit(game: HostProcess, way: Leaving = :q) {
+  expect leave(game, way) == if way is :q | :ctrl_c { 1 } else { usual_exit(way) }
   expect (game.stderr() + game.terminal_output()).contains("your work isn't saved")
 }
 
@@ -348,6 +348,60 @@ test "a copy of the game's own save brings no warning, and deleting another's en
     expect not screen_of(game).contains("isn't saved")
     quit(game)
     expect report().contains("Seed 42: 1 of 8 maps won")
+  })
+}
+
+type Leaving = q | ctrl_c | sigterm | sighup
+
+// Returns the exit code.
+fn leave(game: HostProcess, way: Leaving) -> Int? {
+  match way {
+    :q => game.type_text("q")
+    :ctrl_c => game.type_text("\x03")
+    :sigterm => game.signal(:term)
+    :sighup => game.signal(:hup)
+  }
+
+  game.wait_for_exit(1s)
+}
+
+table usual_exit(way: Leaving) -> Int {
+  :q       => 0
+  :ctrl_c  => 130
+  :sigterm => 143
+  :sighup  => 129
+}
+
+test "leaving in any way saves again if the file has been deleted or emptied" with scenarios {
+  set_time_limit(120s)
+  scenarios.run(main.main, autostart: false, () => {
+    game = start_and_win("a")
+    if each(true, false) { remove_file("a") } else { copy_over_save("") }
+    way = each(Leaving.all)
+    expect leave(game, way) == usual_exit(way)
+    expect report().contains("1 of 8 maps won")
+  })
+}
+
+fn move_over_save(path: Path) {
+  main_host().run_function(() => io.rename(path, "a") catch e { panic("{e}") })
+}
+
+test "leaving says so if the file has been replaced or cut short, and doesn't touch it"
+    with scenarios {
+  set_time_limit(120s)
+  scenarios.run(main.main, autostart: false, () => {
+    other = make_other_save()
+    game = start_and_win("a")
+    if each(true, false) {
+      move_over_save("other")
+    } else {
+      copy_over_save(each(other[..], contents_of("a")[..20]))
+    }
+
+    theirs = read_file("a")
+    expect_unsaved_exit(game, each(Leaving.all))
+    expect read_file("a") == theirs
   })
 }
 
