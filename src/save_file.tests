@@ -166,5 +166,7 @@ test "whatever is done to the file, the work is saved there unless that would lo
   steps: Steps,
 ) {
   var desk = Desk()
-  for step in steps + [Step.play] { desk.take_step(step) }
+  for step in steps { desk.take_step(step) }
+  if each(true, false) { desk.take_step(:play) }
+  desk.check_save((edit file, progress) => file.finish(progress))
 }
