@@ -29,6 +29,7 @@
 14. With `--seats N`, I win that map exactly when Gold has N seats and Purple has all the others.
 15. A county has the same name, voters and first map with `--seats` as without it.
 16. The game never writes over work that it finds someone else has put in my save's place.
+17. When I leave, my work is under the name that I gave, or I'm told that it isn't saved.
 
 ## Other rules
 - "The most seats" means more than the other party, which needn't be over half if there's a tie.
@@ -91,10 +92,10 @@
 - If a save fails during play, the game goes on, and every screen says that the work isn't saved
   until it is. The help gives the reason. Each later change tries again, and so does leaving, by q,
   Ctrl-C or a signal, which says so and exits nonzero if it still fails.
-- Each save looks at the file first. If it's missing, empty or just what this game last wrote, the
-  work is saved there, and a second game is still kept out. Anything else, even a damaged file or an
-  earlier save of this game's, is left untouched, and the save fails. So does a file that another
-  game is using.
+- Each save looks at the file first, and so does leaving, even if nothing has changed. If it's
+  missing, empty or just what this game last wrote, the work is saved there, and a second game is
+  still kept out. Anything else, even a damaged file or an earlier save of this game's, is left
+  untouched, and the save fails. So does a file that another game is using.
 - A file is refused if it can't be read, created or saved, isn't a regular file, isn't a whole save,
   or holds an illegal trade or a false win. A trade after a win is illegal, and a best win is false
   if it has more hints than its county, or is worse than the win on that county's map. Every refusal

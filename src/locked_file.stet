@@ -32,6 +32,11 @@ pub fn LockedFile.open(name: Path) -> LockedFile {
   LockedFile { path, contents: file.read_all(), file }
 }
 
+// Whether the file is known to be in its place, with just what was last written.
+pub fn LockedFile.is_intact(self) -> Bool {
+  (is_at(@file, @path) and @file.read_all(max_bytes: @contents.size) == @contents) catch _ { false }
+}
+
 // Fails, and changes nothing, if that would lose what someone else has written.
 pub fn LockedFile.replace(edit self, contents: [u8]) {
   if is_at(@file, @path) {

@@ -35,9 +35,9 @@ pub fn SaveFile.keep(edit self, progress: Progress) {
   if progress != @last_tried { @save(progress) }
 }
 
-// Saves the progress unless it's been saved already.
+// Saves the progress unless it's been saved already, and is still there.
 pub fn SaveFile.finish(edit self, progress: Progress) {
-  if progress != @last_tried or @saving is not :saved { @save(progress) }
+  if progress != @last_tried or @saving is not :saved or not @file.is_intact() { @save(progress) }
 }
 
 fn SaveFile.save(edit self, progress: Progress) {

@@ -84,6 +84,14 @@ test "after a failure, a change tries again and so does finishing, but nothing e
   expect file.saving == :saved and decode(io.read("a")).progress() == state.progress()
 }
 
+test "finishing needs no room on the disk if the work is still there" {
+  var (file, _) = open("a")
+  file.keep(some_work().progress())
+  Fs.free_bytes = 0
+  file.finish(some_work().progress())
+  expect file.saving == :saved
+}
+
 // What someone else might put in the save's place.
 type Contents = empty | latest | earlier | cut_short | added_to | same_size | another_run
 
