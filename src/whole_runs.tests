@@ -1,4 +1,5 @@
 // These tests run copies of the real main on a simulated machine, which has a disk and terminals.
+import file_details
 import io
 import json
 import extra/term_ui as ui
@@ -82,10 +83,10 @@ test "a game that's killed goes on where it was, or at the map that's asked for"
   })
 }
 
-fn report() -> Text {
-  before = read_file("a")
-  result = run_command("--report a")
-  expect result.exit_code == 0 and result.stderr == "" and read_file("a") == before
+fn report(save: Str = "a") -> Text {
+  before = read_file(save)
+  result = run_command("--report {save}")
+  expect result.exit_code == 0 and result.stderr == "" and read_file(save) == before
   result.stdout
 }
 
@@ -309,10 +310,11 @@ fn make_other_save() -> Text {
 
 fn contents_of(name: Str) -> Text { read_file(name) else panic("{name} is missing") }
 
-// Changes the file in place, as cp does.
-fn copy_over_save(contents: Str) {
-  main_host().run_function(() => write_in_place("a", contents) catch e { panic("{e}") })
+fn change_disk(change: fn() fails io.Error) {
+  main_host().run_function(() => change() catch e { panic("{e}") })
 }
+
+fn copy_over_save(contents: Str) { change_disk(() => write_in_place("a", contents)) }
 
 fn expect_unsaved_exit(game: HostProcess, way: Leaving = :q) {
   expect leave(game, way) == if way is :q | :ctrl_c { 1 } else { usual_exit(way) }
@@ -383,10 +385,6 @@ test "leaving in any way saves again if the file has been deleted or emptied" wi
   })
 }
 
-fn move_over_save(path: Path) {
-  main_host().run_function(() => io.rename(path, "a") catch e { panic("{e}") })
-}
-
 test "leaving says so if the file has been replaced or cut short, and doesn't touch it"
     with scenarios {
   set_time_limit(120s)
@@ -394,7 +392,7 @@ test "leaving says so if the file has been replaced or cut short, and doesn't to
     other = make_other_save()
     game = start_and_win("a")
     if each(true, false) {
-      move_over_save("other")
+      change_disk(() => io.rename("other", "a"))
     } else {
       copy_over_save(each(other[..], contents_of("a")[..20]))
     }
@@ -402,6 +400,38 @@ test "leaving says so if the file has been replaced or cut short, and doesn't to
     theirs = read_file("a")
     expect_unsaved_exit(game, each(Leaving.all))
     expect read_file("a") == theirs
+  })
+}
+
+fn win_through_link() -> HostProcess {
+  change_disk(() => {
+    io.make_folders("d")
+    file_details.make_symlink("d/b", "a")
+  })
+
+  start_and_win("a")
+}
+
+test "if the save's link is deleted, the work is saved under the link's name" with scenarios {
+  set_time_limit(120s)
+  scenarios.run(main.main, autostart: false, () => {
+    game = win_through_link()
+    change_disk(() => io.remove("a"))
+    press(game, "n", "Map 2")
+    quit(game)
+    for save in ["a", "d/b"] { expect report(save).contains("1 of 8 maps won") }
+  })
+}
+
+test "a save that's moved over the link is kept, with a warning" with scenarios {
+  set_time_limit(120s)
+  scenarios.run(main.main, autostart: false, () => {
+    _ = make_other_save()
+    game = win_through_link()
+    change_disk(() => io.rename("other", "a"))
+    press(game, "n", "Work isn't saved!")
+    expect_unsaved_exit(game)
+    expect report().contains("Seed 7:")
   })
 }
 
