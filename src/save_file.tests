@@ -95,7 +95,21 @@ test "finishing needs no room on the disk if the work is still there" {
 // What someone else might put in the save's place.
 type Contents = empty | latest | earlier | cut_short | added_to | same_size | another_run
 
-type Step = play | delete | copy_in(Contents) | move_in(Contents) | start_rival | stop_rival
+table Target | path: Path {
+  b          | "b"
+  c          | "c"
+}
+
+type Step =
+  | play
+  | delete
+  | copy_in(Contents)
+  | move_in(Contents)
+  | link_to(Target)
+  | delete_target(Target)
+  | start_rival
+  | stop_rival
+
 type Steps = List<Step> where it.size <= 20
 
 // A game that's saving to "a", and what's needed to say whether it may. `rival` is a second game.
@@ -165,14 +179,21 @@ fn Desk.take_step(edit self, step: Step) {
       io.save("moved", @text_of(contents))
       io.rename("moved", "a")
     }
+    :link_to(target) => {
+      io.remove("a")
+      file_details.make_symlink(target.path, "a")
+    }
+    :delete_target(target) => io.remove(target.path)
     :start_rival => @rival = (LockedFile.open("a") catch :in_use { return }, io.open("a"))
     :stop_rival => @rival = none
   }
 }
 
 test "whatever is done to the file, the work is saved there unless that would lose another's" (
+  link: Target?,
   steps: Steps,
 ) {
+  if link is some(target) { file_details.make_symlink(target.path, "a") }
   var desk = Desk()
   for step in steps { desk.take_step(step) }
   if each(true, false) { desk.take_step(:play) }
