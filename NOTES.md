@@ -92,10 +92,11 @@
 - If a save fails during play, the game goes on, and every screen says that the work isn't saved
   until it is. The help gives the reason. Each later change tries again, and so does leaving, by q,
   Ctrl-C or a signal, which says so and exits nonzero if it still fails.
-- Each save looks at the file first, and so does leaving, even if nothing has changed. If it's
-  missing, empty or just what this game last wrote, the work is saved there, and a second game is
-  still kept out. Anything else, even a damaged file or an earlier save of this game's, is left
-  untouched, and the save fails. So does a file that another game is using.
+- Each save goes by what the name that was given leads to at that moment, and so does leaving, even
+  if nothing has changed. If that's missing, empty or just what this game last wrote, the work is
+  saved there, and a second game is still kept out. Anything else, even a damaged file or an earlier
+  save of this game's, is left untouched, and the save fails. So does a file that another game is
+  using. A missing folder isn't made again.
 - A file is refused if it can't be read, created or saved, isn't a regular file, isn't a whole save,
   or holds an illegal trade or a false win. A trade after a win is illegal, and a best win is false
   if it has more hints than its county, or is worse than the win on that county's map. Every refusal

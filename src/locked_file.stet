@@ -19,7 +19,7 @@ pub table Conflict | text: LogLine {
 const lock_offset = 1 << 61
 
 pub type LockedFile {
-  path: Path,
+  name: Path,  // It may be a link, and lead somewhere else each time.
   file: io.File,
   pub readonly contents: List<u8>,
   last_tried: List<u8> = [],  // A replacement that failed may still have taken the name.
@@ -27,29 +27,29 @@ pub type LockedFile {
 
 // Creates an empty file if there's none.
 pub fn LockedFile.open(name: Path) -> LockedFile {
-  path = file_details.resolve_link(name)  // It's the link's target that has to be replaced.
-  file = open_alone(path)
-  LockedFile { path, contents: file.read_all(), file }
+  file = open_alone(file_details.resolve_link(name))
+  LockedFile { name, contents: file.read_all(), file }
 }
 
-// Whether the file is known to be in its place, with just what was last written.
+// Whether the name is known to lead to this file, with just what was last written.
 pub fn LockedFile.is_intact(self) -> Bool {
-  (is_at(@file, @path) and @file.read_all(max_bytes: @contents.size) == @contents) catch _ { false }
+  (is_at(@file, @name) and @file.read_all(max_bytes: @contents.size) == @contents) catch _ { false }
 }
 
 // Fails, and changes nothing, if that would lose what someone else has written.
 pub fn LockedFile.replace(edit self, contents: [u8]) {
-  if is_at(@file, @path) {
+  path = file_details.resolve_link(@name)  // It's the link's target that has to be replaced.
+  if is_at(@file, path) {
     @contents = @check_contents(@file)
   } else {
     // The file has been moved, deleted or replaced. Another's is left unlocked, for them to use.
-    file = open_alone(@path)
+    file = open_alone(path)
     @contents = @check_contents(file)
     @file = file
   }
 
   @last_tried = contents
-  @file = file_details.with_parent(@path, (folder, name) => {
+  @file = file_details.with_parent(path, (folder, name) => {
     file_changes.with_uncommitted_file_in(folder, name, SaveOptions { mode: 0o666 }, pending => {
       if Disk.lock(pending.file, lock_offset, 1, :shared) is :failed(reason) { fail reason }
       if Disk.write_at(pending.file, 0, contents) is :failed(reason) { fail reason }
@@ -67,9 +67,8 @@ pub fn LockedFile.replace(edit self, contents: [u8]) {
 // Fails unless the file is empty or has just what was last written, which it returns. A lock only
 // keeps other games out, so even the file that's held may have been written to, as cp does.
 fn LockedFile.check_contents(self, file: io.File) -> List<u8> {
-  found = file.read_all(
-    max_bytes: max(@contents.size, @last_tried.size)
-  ) catch io.Error { reason: :too_large, .. } {
+  max_bytes = max(@contents.size, @last_tried.size)
+  found = file.read_all(max_bytes) catch io.Error { reason: :too_large, .. } {
     fail Conflict.replaced
   }
 

@@ -17,8 +17,8 @@ fn start(command: Command) -> Running {
   game
 }
 
-fn expect_in_report(program: Setting, text: Str) {
-  report = exec.output("{program} --report work/a", timeout: 30s)
+fn expect_in_report(command: Command, text: Str) {
+  report = exec.output(command, timeout: 30s)
   if not report.contains(text) { panic("the report doesn't say {text}, but {report}") }
 }
 
@@ -36,7 +36,7 @@ fn main() {
     second.expect_exit(1)
   }
 
-  expect_in_report(program, "Seed 42: 0 of 8 maps won")
+  expect_in_report("{program} --report work/a", "Seed 42: 0 of 8 maps won")
   game.press(trade, "Trades 1,")
   game.kill()
 
@@ -48,10 +48,27 @@ fn main() {
   io.rename("away", "work")
   game.press("n", "Fernmont County")
   if game.text().contains("isn't saved") { panic("the warning stayed") }
-  expect_in_report(program, "2 trades and 0 hints so far")
+  expect_in_report("{program} --report work/a", "2 trades and 0 hints so far")
 
   io.rename("work", "away")
   game.press("h", "Work isn't saved!")
   game.press("q", "your work isn't saved")
   game.expect_exit(1)
+
+  change_the_link(program)
+}
+
+// The limits have to allow wherever the name leads now, and not just where it first did.
+fn change_the_link(program: Setting) {
+  io.make_folders("work")
+  var game = start("{program} --save link --seed 42")
+  io.remove("link")
+  file_details.make_symlink("away/b", "link")
+  game.press(trade, "Trades 1,")
+  expect_in_report("{program} --report away/b", "1 trade and 0 hints so far")
+
+  io.remove("link")
+  game.press("q", "")
+  game.expect_exit(0)
+  expect_in_report("{program} --report link", "1 trade and 0 hints so far")
 }
