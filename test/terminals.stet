@@ -23,12 +23,28 @@ pub fn Running.start(command: Command, rows: Int) -> Running {
 pub fn Running.text(self) -> Text { @screen.frame(0).text() }
 
 // Types the keys, and waits until the screen shows `text`.
-pub fn Running.press(edit self, keys: Str, text: Str) {
+pub fn Running.press(edit self, keys: Str, text: Str, timeout: Duration = 10s) {
   terminal = Exec.stream(@child, :input) else panic("it has no terminal")
   terminal.add(keys.bytes)
   while not @text().contains(text) {
-    output = tasks.limit_waits(10s, () => terminal.next()) catch _ { none }
+    output = tasks.limit_waits(timeout, () => terminal.next()) catch _ { none }
     _ = @screen.push(output else panic("it didn't show {text}, but {@text()}"))
+  }
+}
+
+// Keeps the screen up to date for this long.
+pub fn Running.watch(edit self, time: Duration) {
+  terminal = Exec.stream(@child, :input) else panic("it has no terminal")
+  tasks.limit_waits(time, () => {
+    while (terminal.next() catch _ { none }) is some(output) { _ = @screen.push(output) }
+  })
+}
+
+// Types the keys at 30 a second, which is how fast a held key repeats.
+pub fn Running.type_steadily(edit self, keys: Str) {
+  for key in keys.chars {
+    @press("{key}", "")
+    @watch(1s / 30)
   }
 }
 
