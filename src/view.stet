@@ -8,6 +8,7 @@ import ./level { Level }
 import ./palette
 import ./play_view
 import ./save_file { Saving }
+import ./solver
 import ./win_view
 
 // The least that holds the largest map beside the panel.
@@ -21,6 +22,9 @@ const help_closers: List<Key> = [:char(' '), :enter, :escape, :char('?')]
 
 // This runs again after every key, so change the state only inside a handler.
 pub fn show(edit state: App, saving: Saving = :off) {
+  // A search can take seconds, and no key is read until this returns, not even q.
+  claim solver.solve never called
+
   ui.with_size((columns, rows) => {
     if columns < min_columns or rows < min_rows {
       if saving is :failed(_) { ui.text(unsaved_warning, style: palette.warning) }
