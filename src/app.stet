@@ -10,6 +10,9 @@ import ./puzzle { Puzzle }
 
 pub data FlawedCounty { county: County, flaw: Flaw }
 
+// A job that may take seconds.
+pub type Search = | another_county
+
 // Each seed has its own county for every level, so a class that shares one gets the same maps.
 pub type App {
   pub readonly run_seed: u32,                 // The seed that the run started with.
@@ -22,6 +25,7 @@ pub type App {
   pub readonly asks_to_restart: Bool = false,
   pub shows_races: Bool = false,  // A win opens on its maps, so leaving or restarting clears this.
   pub shows_help: Bool = false,
+  pub search: Search? = none,  // It's been asked for, and hasn't ended yet.
 }
   claim every method { @run_seed == old @run_seed and @challenge == old @challenge }
 
@@ -201,6 +205,13 @@ pub fn App.another_county(edit self) {
   while @game.puzzle.voters == voters {
     seed = seed +% 1
     @open(@level, seed)
+  }
+}
+
+pub fn App.run_search(edit self) {
+  search = @search.take() else return
+  match search {
+    :another_county => @another_county()
   }
 }
 

@@ -7,9 +7,11 @@ import cli
 import io
 import screen_io { ScreenIo }
 import system { unquoted_line }
+import tasks
 import terminal
 import extra/term_ui as ui
 import ./app { App }
+import ./background { Handoff, Searches }
 import ./challenge { Challenge, Unfit }
 import ./level { Level }
 import ./report { report }
@@ -43,6 +45,9 @@ const picked_seeds = 100_000
 // How long the program has to finish after a signal such as SIGTERM.
 const time_to_stop = 5s
 
+// How long leaving waits for a search, so that the last keys are saved too.
+const time_to_catch_up = 1.5s
+
 // The view runs as a task, which can only reach the save file through a port. A port's methods
 // can't wait for the disk, so the file is taken out for each use, and put back.
 shared port Saves = Slot { exchange }
@@ -63,22 +68,38 @@ fn with_save_file(use: fn(edit SaveFile)) -> Saving {
 // so.
 fn save_and_show(edit app: App, edit provider: ui.ViewProvider) {
   saving = with_save_file((edit file) => file.keep(app.progress()))
-  with ui.View = edit provider { view.show(edit app, saving) }
+  with ui.View = edit provider {
+    view.show(edit app, saving)
+    background.attend(edit app)
+  }
+}
+
+fn run_view(edit app: App, is_saving: Bool) -> ui.Ending {
+  ending = ui.run(
+    edit app,
+    ui.Options {
+      uses_mouse: false,
+      uses_alt: false,
+      redraw_on: background.changed,
+      frame_interval: 0ms,
+    },
+    (edit draft, edit provider) => save_and_show(edit draft, edit provider),
+  )
+
+  if is_saving { background.catch_up(edit app, time_to_catch_up) }
+  ending
 }
 
 // Takes over the terminal, runs the view until it ends, and then puts the terminal back.
 fn run_on_screen(edit app: App) -> ui.Ending {
   (ending, received) = terminal.full_screen(time_to_stop, screen => with ScreenIo = screen.io() {
     // This waits until there's a terminal, so that a game that can't start changes no file.
-    if with_save_file((edit file) => file.keep(app.progress())) is :failed(reason) {
-      fail Unusable { reason }
-    }
+    saving = with_save_file((edit file) => file.keep(app.progress()))
+    if saving is :failed(reason) { fail Unusable { reason } }
 
-    ui.run(
-      edit app,
-      ui.Options { uses_mouse: false, uses_alt: false },
-      (edit draft, edit provider) => save_and_show(edit draft, edit provider),
-    )
+    with Searches = Handoff() {
+      tasks.cancel_when(() => run_view(edit app, saving is :saved), background.work)
+    }
   })
 
   // If a signal stopped the program, it exits by that signal once main has returned.

@@ -47,8 +47,13 @@ fn show_help(edit state: App, saving: Saving) {
 }
 
 fn show_map(edit state: App, saving: Saving) {
-  // Every key answers the question about restarting, and then goes on to do its usual job.
   ui.intercept_keys(event => {
+    // A search holds back every key but q, and those such as Ctrl-C that aren't the game's.
+    if state.search is not none {
+      return event is not :key(:char('q'), :plain) | :key(_, :ctrl)
+    }
+
+    // Every key answers the question about restarting, and then goes on to do its usual job.
     state.answer_restart(is_yes: event is :key(:char('y'), :plain))
     false
   })
@@ -64,7 +69,7 @@ fn show_map(edit state: App, saving: Saving) {
   if ui.is_pressed(:char('r')) { state.request_restart() }
   if ui.is_pressed(:char('n')) { state.next_map() }
   if ui.is_pressed(:char('p')) { state.previous_map() }
-  if ui.is_pressed(:char('c')) { state.another_county() }
+  if ui.is_pressed(:char('c')) { state.search = :another_county }
   if ui.is_pressed(:char('?')) { state.shows_help = true }
 }
 

@@ -8,8 +8,14 @@ import ./record { Record, Win }
 import ./sketches { challenged, with_arrows }
 import ./solver
 
+// Here each search ends before the next key.
 fn render(edit session: ui.Session, edit state: App) -> Text {
-  session.render((edit provider) => with ui.View = edit provider { show(edit state) }).text()
+  frame = session.render((edit provider) => with ui.View = edit provider {
+    show(edit state)
+    state.run_search()
+  })
+
+  frame.text()
 }
 
 // Types the keys on the smallest terminal that's allowed, and returns the text on its screen.
@@ -493,6 +499,24 @@ test "the terminal can be resized during play and after a win" (
 
   session.resize((min_columns, min_rows))
   expect render(edit session, edit state) == first_screen
+}
+
+test "no key changes anything during a search, and q still quits" (
+  choices: List<u8>,
+  is_won: Bool,
+) {
+  var state = after_one_trade(), session = ui.Session.new((min_columns, min_rows))
+  if is_won { _ = win_by_keys(edit state) }
+  _ = render(edit session, edit state)
+  events = session.active_events()
+
+  var expected = copy state
+  expected.search = :another_county
+  session.send_keys("c")
+  for choice in choices { session.send_event(events[choice % events.size]) }
+  session.send_keys("q")
+  _ = session.render((edit provider) => with ui.View = edit provider { show(edit state) })
+  expect state == expected and session.has_quit()
 }
 
 const closing_line = "Nobody changed a vote. Drawing lines to pick the winner is gerrymandering."

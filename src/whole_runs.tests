@@ -197,7 +197,8 @@ test "another seed's win is kept and reported, but isn't one of the eight" with 
   set_time_limit(120s)
   scenarios.run(main.main, autostart: false, () => {
     first = start_game("--save a --seed 42")
-    press(first, "c{trade((2, 1), (2, 2))}", "You won in 1 trade.")
+    press(first, "c", "Ashridge County")
+    press(first, trade((2, 1), (2, 2)), "You won in 1 trade.")
     first.type_text("c")
     quit(first)
     text = report()
@@ -435,6 +436,18 @@ test "a save that's moved over the link is kept, with a warning" with scenarios 
   })
 }
 
+test "presses of c don't pile up, and keys behind one change neither county" with scenarios {
+  set_time_limit(120s)
+  scenarios.run(main.main, autostart: false, () => {
+    game = start_game("--save a --seed 42")
+    press(game, trade((1, 3), (2, 2)), "Trades 1,")
+    press(game, "ccuhryccc", "Ashridge County, seed 43")
+    wait(5s)
+    expect screen_of(game).contains("seed 43") and not report().contains("Ashridge")
+    expect part_on("Wrenford", report()).contains("1 trade and 0 hints so far")
+  })
+}
+
 test "--seats is refused with its reason, and creates or changes no file" with scenarios {
   set_time_limit(120s)
   scenarios.run(main.main, autostart: false, () => {
@@ -481,8 +494,11 @@ test "after each of any keys, the file has all the progress that the keys made" 
     for choice in choices {
       keys = actions[choice % actions.size]
       session.send_keys(with_arrows(keys))
-      frame =
-        session.render((edit provider) => with ui.View = edit provider { view.show(edit twin) })
+      frame = session.render((edit provider) => with ui.View = edit provider {
+        view.show(edit twin)
+        twin.run_search()
+      })
+
       game.type_text(with_arrows(keys))
       wait(100ms)
       expect screen_of(game).trim_end() == frame.text().trim_end()

@@ -16,7 +16,13 @@ fn main() {
   game.press("\x1b[B ", "#")
 
   // Every county that's opened is kept, and a held key opens many.
-  game.press("n{"c".repeat(2000)}", "n and p go back to seed")
+  game.press("n", "Map 1 of 8")
+  for _ in 0..2000 {
+    top_line = copy game.text().lines()[0]
+    game.press("c", "n and p go back to seed")
+    while game.text().starts_with(top_line) { game.watch(1ms) }
+  }
+
   game.press("n", "Map 2 of 8")
   game.press("q", "")
   game.expect_exit(0)
