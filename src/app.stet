@@ -11,7 +11,7 @@ import ./puzzle { Puzzle }
 pub data FlawedCounty { county: County, flaw: Flaw }
 
 // A job that may take seconds.
-pub type Search = | another_county
+pub type Search = another_county | next_map | previous_map | hint
 
 // Each seed has its own county for every level, so a class that shares one gets the same maps.
 pub type App {
@@ -212,6 +212,9 @@ pub fn App.run_search(edit self) {
   search = @search.take() else return
   match search {
     :another_county => @another_county()
+    :next_map => @next_map()
+    :previous_map => @previous_map()
+    :hint => @game.ask_for_hint()
   }
 }
 

@@ -67,10 +67,10 @@ fn with_save_file(use: fn(edit SaveFile)) -> Saving {
 // Each pass saves what it's about to draw, so the screen is never ahead of the file without saying
 // so.
 fn save_and_show(edit app: App, edit provider: ui.ViewProvider) {
-  saving = with_save_file((edit file) => file.keep(app.progress()))
   with ui.View = edit provider {
-    view.show(edit app, saving)
     background.attend(edit app)
+    saving = with_save_file((edit file) => file.keep(app.progress()))
+    view.show(edit app, saving)
   }
 }
 

@@ -10,7 +10,13 @@ import ./plan { Trade, is_legal }
 
 const message_rows = 2
 
-pub fn show(edit played: Game, advice: Str, way_back: Text? = none, asks_to_restart: Bool = false) {
+// Returns true if the player has asked for a hint, which takes a search.
+pub fn show(
+  edit played: Game,
+  advice: Str,
+  way_back: Text? = none,
+  asks_to_restart: Bool = false,
+) -> Bool {
   ui.row(height: :fill, gap: 1, () => {
     ui.canvas((edit frame) => draw_map(edit frame, played))
     panel.show(played)
@@ -39,7 +45,7 @@ pub fn show(edit played: Game, advice: Str, way_back: Text? = none, asks_to_rest
   if ui.is_pressed(:char(' ')) or ui.is_pressed(:enter) { played.pick() }
   if ui.is_pressed(:escape) { played.put_down() }
   if ui.is_pressed(:char('u')) { played.undo() }
-  if ui.is_pressed(:char('h')) { played.ask_for_hint() }
+  ui.is_pressed(:char('h'))
 }
 
 fn draw_map(edit frame: Frame, played: Game) {

@@ -2,10 +2,18 @@ import ./generator
 import ./sketches { make_trade, three_row_puzzle, with_arrows }
 import ./solver
 
+fn render(edit session: ui.Session, edit played: Game) -> Text {
+  frame = session.render((edit provider) => with ui.View = edit provider {
+    if show(edit played, "") { played.ask_for_hint() }
+  })
+
+  frame.text()
+}
+
 fn screen_after(keys: Str) -> Text {
   var played = Game(three_row_puzzle()), session = ui.Session.new((64, 14))
   session.send_keys(with_arrows(keys))
-  session.render((edit provider) => with ui.View = edit provider { show(edit played, "") }).text()
+  render(edit session, edit played)
 }
 
 test "the arrows move the cursor" {
@@ -134,9 +142,7 @@ test "after any play, the screen shows each cell's voters and mark, and each rac
   var session = ui.Session.new((map_columns + 1 + panel.width, 18))
   for move in moves {
     session.send_keys(keys_for(move, played), uses_alt: false)
-    screen = session
-      .render((edit provider) => with ui.View = edit provider { show(edit played, "") })
-      .text()
+    screen = render(edit session, edit played)
     expect tiles_on(screen) == List.filled_by(25, cell => expected_tile(played, cell))
 
     expect screen.contains("Trades {played.history.size}, par 3")

@@ -62,13 +62,13 @@ fn show_map(edit state: App, saving: Saving) {
   header(state, words, saving)
   if state.game.is_won() {
     win_view.show(state.game, edit state.shows_races, words.takeaway, way_back(state))
-  } else {
-    play_view.show(edit state.game, words.advice, way_back(state), state.asks_to_restart)
+  } else if play_view.show(edit state.game, words.advice, way_back(state), state.asks_to_restart) {
+    state.search = :hint
   }
 
   if ui.is_pressed(:char('r')) { state.request_restart() }
-  if ui.is_pressed(:char('n')) { state.next_map() }
-  if ui.is_pressed(:char('p')) { state.previous_map() }
+  if ui.is_pressed(:char('n')) { state.search = :next_map }
+  if ui.is_pressed(:char('p')) { state.search = :previous_map }
   if ui.is_pressed(:char('c')) { state.search = :another_county }
   if ui.is_pressed(:char('?')) { state.shows_help = true }
 }

@@ -481,6 +481,18 @@ test "--help lists --seats" with scenarios {
   })
 }
 
+// Plays the keys on the view alone, waiting for each search, and returns the screen.
+fn play_patiently(edit twin: App, keys: Str) -> Text {
+  var session = ui.Session.new((80, 22))
+  session.send_keys(with_arrows(keys))
+  frame = session.render((edit provider) => with ui.View = edit provider {
+    view.show(edit twin, :saved)
+    twin.run_search()
+  })
+
+  frame.text().trim_end()
+}
+
 type Choices = List<u8> where it.size <= 12
 
 test "after each of any keys, the file has all the progress that the keys made" (choices: Choices)
@@ -490,21 +502,39 @@ test "after each of any keys, the file has all the progress that the keys made" 
   actions: List<Text> = [idle, winning, "h", "u", "r", "y", "ry", "n", "p", "c"]
   scenarios.run(main.main, autostart: false, () => {
     game = start_game("--save a --seed 42")
-    var twin = App(:first_trade, 42), session = ui.Session.new((80, 22))
+    var twin = App(:first_trade, 42)
     for choice in choices {
       keys = actions[choice % actions.size]
-      session.send_keys(with_arrows(keys))
-      frame = session.render((edit provider) => with ui.View = edit provider {
-        view.show(edit twin)
-        twin.run_search()
-      })
-
+      expected = play_patiently(edit twin, keys)
       game.type_text(with_arrows(keys))
       wait(100ms)
-      expect screen_of(game).trim_end() == frame.text().trim_end()
+      expect screen_of(game).trim_end() == expected
       expect json.decode_saved<Progress>(read_file("a") else "") == twin.progress()
     }
 
     expect App.resume(twin.progress()).progress() == twin.progress()
+  })
+}
+
+test "keys that are typed ahead of h, n or p do what they would have done after it" (
+  choices: Choices,
+  leaves_at_once: Bool,
+) with scenarios {
+  set_time_limit(120s)
+  (idle, winning) = (trade((1, 3), (2, 2)), trade((1, 4), (3, 4)))
+  actions: List<Text> = [idle, winning, "h", "u", "r", "y", "\x19", "np", "p", "?"]
+  keys = "h" + choices.map(choice => actions[choice % actions.size]).join("")
+  var twin = App(:first_trade, 42)
+  expected = play_patiently(edit twin, keys)
+  scenarios.run(main.main, autostart: false, () => {
+    game = start_game("--save a --seed 42")
+    game.type_text(with_arrows(keys))
+    if not leaves_at_once {
+      wait(1s)
+      expect screen_of(game).trim_end() == expected
+    }
+
+    quit(game)
+    expect json.decode_saved<Progress>(contents_of("a")) == twin.progress()
   })
 }
