@@ -316,8 +316,10 @@ pub fn Game.ask_for_hint(edit self) {
   claim @record.best == old @record.best
 
   if @is_won() { return }
-  if @hint is none and @record.hints < Size.largest() { @record.hints += 1 }
   @put_down()
+  if @hint is not none { return }  // Searching the same map again would find nothing shorter.
+
+  if @record.hints < Size.largest() { @record.hints += 1 }
   if solver.solve(@current, @puzzle.voters, @puzzle.goal, @route.size - 1) is some(shorter) {
     @route = shorter
   }

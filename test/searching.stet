@@ -29,6 +29,11 @@ fn main() {
   expect_to_leave(start(hardest), "c".repeat(120), "q", 0)
   expect_to_leave(start(hardest), "hr".repeat(60), "q", 0)
 
+  // Keys wait their turn behind h, so a held h mustn't search each time.
+  var hinted = start(hardest)
+  hinted.press("{"h".repeat(240)}?", "Press Space to play")
+  expect_to_leave(hinted, "", "q", 0)
+
   var saving = start("{program} --map 8 --seed 42 --save a")
   saving.press(trade, "Trades 1,")
   expect_to_leave(saving, "c".repeat(120), "q", 0)
