@@ -26,6 +26,7 @@ pub type App {
   pub shows_races: Bool = false,  // A win opens on its maps, so leaving or restarting clears this.
   pub shows_help: Bool = false,
   pub search: Search? = none,  // It's been asked for, and hasn't ended yet.
+  pub is_search_slow: Bool = false,
 }
   claim every method { @run_seed == old @run_seed and @challenge == old @challenge }
 
@@ -210,6 +211,7 @@ pub fn App.another_county(edit self) {
 
 pub fn App.run_search(edit self) {
   search = @search.take() else return
+  @is_search_slow = false
   match search {
     :another_county => @another_county()
     :next_map => @next_map()

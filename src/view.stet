@@ -1,7 +1,7 @@
 // The frame around every screen, and the keys that work on all of them.
 import extra/term_ui as ui
 import extra/tui { Key, Run }
-import ./app { App }
+import ./app { App, Search }
 import ./help_view
 import ./lesson { Lesson }
 import ./level { Level }
@@ -17,6 +17,9 @@ const min_rows = 22
 
 // It has to fit after the longest top line, since the largest map leaves no row free.
 const unsaved_warning = "Work isn't saved!"
+
+// A quicker search says nothing, so that the screen doesn't flicker.
+const slow_search = 750ms
 
 const help_closers: List<Key> = [:char(' '), :enter, :escape, :char('?')]
 
@@ -66,11 +69,32 @@ fn show_map(edit state: App, saving: Saving) {
     state.search = :hint
   }
 
+  show_search(edit state)
+
   if ui.is_pressed(:char('r')) { state.request_restart() }
   if ui.is_pressed(:char('n')) { state.search = :next_map }
   if ui.is_pressed(:char('p')) { state.search = :previous_map }
   if ui.is_pressed(:char('c')) { state.search = :another_county }
   if ui.is_pressed(:char('?')) { state.shows_help = true }
+}
+
+table search_notice(search: Search) -> Str {
+  :another_county or :next_map or :previous_map => "Looking for a county..."
+  :hint                                         => "Looking for a hint..."
+}
+
+// The notice covers the line of keys, which do nothing for now. The largest map leaves no row free.
+fn show_search(edit state: App) {
+  search = state.search else return
+  if ui.every("slow search", slow_search) { state.is_search_slow = true }
+  if not state.is_search_slow { return }
+
+  ui.overlay(:bottom_left, width: :fill, () => {
+    ui.styled_text([
+      Run { text: search_notice(search), style: palette.strong },
+      Run { text: "  q quit", style: palette.faint },
+    ])
+  })
 }
 
 fn header(state: App, words: Lesson, saving: Saving) {

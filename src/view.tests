@@ -501,6 +501,32 @@ test "the terminal can be resized during play and after a win" (
   expect render(edit session, edit state) == first_screen
 }
 
+fn render_searching(edit session: ui.Session, edit state: App) -> Text {
+  session.render((edit provider) => with ui.View = edit provider { show(edit state) }).text()
+}
+
+test "within a second, a search says so until it ends, and covers only the line of keys" {
+  set_time_limit(120s)
+  var state = App(each(:first_trade, :landslide), 42)
+  var session = ui.Session.new((min_columns, min_rows))
+  _ = type_keys(edit state, "c")
+  (key, sought, is_won) = each(("c", "county", false), ("c", "county", true), ("h", "hint", false))
+  if is_won { _ = win_by_keys(edit state) }
+
+  before = render(edit session, edit state)
+  session.send_keys(key)
+  expect render_searching(edit session, edit state) == before
+  for _ in 0..3 {
+    session.advance(1s)
+    screen = render_searching(edit session, edit state)
+    expect screen.lines()[..21] == before.lines()[..21]
+    expect screen.lines()[21] == "Looking for a {sought}...  q quit"
+  }
+
+  state.run_search()
+  expect not render(edit session, edit state).contains("Looking")
+}
+
 test "no key changes anything during a search, and q still quits" (
   choices: List<u8>,
   is_won: Bool,
@@ -515,7 +541,7 @@ test "no key changes anything during a search, and q still quits" (
   session.send_keys("c")
   for choice in choices { session.send_event(events[choice % events.size]) }
   session.send_keys("q")
-  _ = session.render((edit provider) => with ui.View = edit provider { show(edit state) })
+  _ = render_searching(edit session, edit state)
   expect state == expected and session.has_quit()
 }
 
