@@ -1,10 +1,5 @@
 # Notes
 
-## Open questions
-- The ticket for `--seats` allows any N from 0 to the number of districts, but some of those break
-  rule 1: the first map meets them already, or no map can. They're refused, and c skips a county
-  that can't be won. Would a teacher rather be able to show a goal that's impossible?
-
 ## Rules that must always hold
 1. Every puzzle that I'm offered can be won by legal trades from its starting map, and isn't won
    already.
@@ -30,6 +25,7 @@
 15. A county has the same name, voters and first map with `--seats` as without it.
 16. The game never writes over work that it finds someone else has put in my save's place.
 17. When I leave, my work is under the name that I gave, or I'm told that it isn't saved.
+18. I can always leave within a few seconds, whatever I've pressed.
 
 ## Other rules
 - "The most seats" means more than the other party, which needn't be over half if there's a tie.
@@ -59,6 +55,15 @@
   opens on the maps. Where the races don't fit with them, s switches between maps and races.
 - A terminal that's too small shows only a request to enlarge it, and the game waits as it was,
   along with any question.
+
+### Searching
+- c, h, and n or p to a map that hasn't been opened, each need a search. From three quarters of a
+  second until it ends, the bottom line says "Looking for a county...", or "Looking for a hint...".
+- Keys that are pressed before c's county opens are dropped, including c. Those pressed during any
+  other search wait for it, and then do their usual jobs in order.
+- q and Ctrl-C end the game within three seconds, even during a search. With a save file, the search
+  and the keys that are waiting first get a second and a half to finish, and what they do in that
+  time is saved. Any that are still waiting then, or at a signal, are dropped without a warning.
 
 ### Choosing the seats
 - `--seats N` needs `--map`, and doesn't go with `--save` or `--report`. The goal stays with that

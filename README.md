@@ -38,6 +38,9 @@ Each cell holds three voters, `●` for Gold and `○` for Purple. The held cell
 cells that it can be traded for `+`, a hint `?`, and the cells that a refused trade would strand
 `X`.
 
+Finding a county can take several seconds, and then the screen says "Looking for a county...". You
+can quit at any time, but other keys that follow c are dropped until its county opens.
+
 ## Drawing one county several ways
 
 `--seats N` gives the map that `--map` names a new goal: Gold wins exactly N seats, and Purple wins
@@ -69,12 +72,22 @@ starting with no `--seed`.
 lesson by naming the same file. Only one game can use a file at a time. If saving fails, the game
 goes on, and the screen says "Work isn't saved!" until a later change is saved.
 
+At each save, and on leaving, the game looks at what that name leads to now. If it's missing, empty
+or just what the game last wrote, the work is saved there. Anything else is left untouched, and the
+save fails. Leaving with work that isn't saved says so, and exits nonzero.
+
 Each county counts its hints and remembers its best win, which has the fewest hints, and then the
 fewest trades. `--report FILE` prints those as plain text in UTF-8. For each best win it draws the
 first and final maps, with their races, seats, wasted votes and efficiency gap.
 
 A file's trades and wins are played again whenever it's read, and it's refused if one is illegal or
 false. **The count of hints is taken on trust:** a student who edits the file can change it.
+
+## Limits
+
+- A hard link to a save counts as a separate copy.
+- A change to the file at the very moment of a save may be missed.
+- A challenge's par can be far above the shortest way.
 
 ## How sure it is
 
@@ -121,6 +134,7 @@ false. **The count of hints is taken on trust:** a student who edits the file ca
   to the nearest percent, halves up, and favors the party that wasted fewer.
 - The size that's chosen for a map's cells fits the space, with room for their voters and marks if
   that space has it.
+- The code that draws the screens and handles their keys never runs the solver itself.
 
 **Where the proofs stop:** they end at the state of play, the text of a save, the report's figures,
 the list of marks and the size of a cell. So they don't cover which key does what, the disk, or how
@@ -145,6 +159,10 @@ is checked as the program runs.
   random keys, and with kills, power cuts and a failing disk.
 - That every file that the game writes is accepted, that a cut or damaged one is refused, and that a
   second game is kept out, even in the middle of a save.
+- That a save, or leaving, never writes over another's work, and otherwise puts the work under the
+  name that was given. That's tried on random deletions, copies, moves, links and second games.
+- That a search's result reaches the game, and which keys wait for it or are dropped. The built
+  program is timed, to see that a slow search says so, and that leaving takes under three seconds.
 - The report's text: which counties it lists, how many are won, and that each map is printed with
   its own figures. Those are counted again from the printed maps, for a win on every map of two
   seeds.
@@ -161,6 +179,7 @@ is checked as the program runs.
 | level, generator, solver | Inventing counties that can be won |
 | challenge | The goal that `--seats` sets, and which counties can have it |
 | game, record, app | The state of play, in one county and in the whole run |
+| background | Searching on another thread, and the keys that wait for it |
 | progress, save_file, locked_file | What's saved, and the file that keeps it |
 | report, waste | The report, and its wasted votes and efficiency gap |
 | view, play_view, win_view, help_view | The screens and their keys |
