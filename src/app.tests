@@ -1,5 +1,6 @@
+import ./helpers/moves { challenged, make_trade }
+import ./helpers/sketches { sketch_of }
 import ./plan { Trade }
-import ./sketches { challenged, make_trade, sketch_of }
 
 test "the maps run in order, and then begin again with the same seed" {
   var state = App(:first_trade, 5)

@@ -1,5 +1,5 @@
-import ./counts { can_shut_gold_out, possible_counts }
 import ./election { count_races, count_seats }
+import ./helpers/counts { can_shut_gold_out, possible_counts }
 
 test "a number of seats is accepted just if some count gives it, and the first map doesn't" {
   set_time_limit(120s)

@@ -1,4 +1,4 @@
-import ./sketches { plan_of, voters_of }
+import ./helpers/sketches { plan_of, voters_of }
 
 test "the same voters elect different winners under different plans" {
   voters = voters_of(["33300", "33300", "00000"])

@@ -1,20 +1,12 @@
 import ./generator
+import ./helpers/moves { legal_trade, make_trade, pick_cell }
+import ./helpers/sketches { plan_of, three_row_puzzle }
 import ./level { Level }
 import ./progress { no_work }
-import ./sketches { plan_of, three_row_puzzle }
-
-fn Game.pick_at(edit self, cell: Size) {
-  grid = @current.grid
-  @move_cursor(
-    grid.column_of(cell) - grid.column_of(@cursor),
-    grid.row_of(cell) - grid.row_of(@cursor),
-  )
-  @pick()
-}
 
 fn after_picking(cells: [Size]) -> Game {
   var played = Game(three_row_puzzle())
-  for cell in cells { played.pick_at(cell) }
+  for cell in cells { pick_cell(edit played, cell) }
   played
 }
 
@@ -75,8 +67,8 @@ test "a hint stays while the cursor moves, and goes after a trade" {
   played.ask_for_hint()
   played.move_cursor(1, 0)
   expect played.hint == Trade { first: 0, second: 9 } and played.held is none
-  played.pick_at(4)
-  played.pick_at(5)
+  pick_cell(edit played, 4)
+  pick_cell(edit played, 5)
   expect played.hint is none
 }
 
@@ -87,7 +79,7 @@ test "a hint counts unless one is marked already, and undo and restart keep the 
   played.ask_for_hint()
   expect played.record.hints == 1
 
-  for cell in [4, 5] { played.pick_at(cell) }
+  for cell in [4, 5] { pick_cell(edit played, cell) }
   played.ask_for_hint()
   played.undo()
   expect played.record.hints == 2
@@ -105,7 +97,7 @@ test "a won map gives no hint, and counts none" {
 // Restarts, picks these cells, which have to win, and returns the best win's trades and hints.
 fn Game.best_after(edit self, cells: [Size]) -> (List<Size>, Size) {
   @restart()
-  for cell in cells { @pick_at(cell) }
+  for cell in cells { pick_cell(edit self, cell) }
   expect @is_won()
   best = @record.best else panic("the win wasn't recorded")
   (best.trades.flat_map(trade => [trade.first, trade.second]), best.hints)
@@ -172,12 +164,10 @@ type Step = trade(u8) | pick(u8) | undo | hint
 fn Game.take_step(edit self, step: Step) {
   match step {
     :trade(choice) => {
-      legal = solver.border_trades(@current).filter(trade => @current.after(trade) is not none)
       @put_down()
-      @pick_at(legal[choice % legal.size].first)
-      @pick_at(legal[choice % legal.size].second)
+      make_trade(edit self, legal_trade(@current, choice))
     }
-    :pick(cell) => @pick_at(cell % @current.owners.size)
+    :pick(cell) => pick_cell(edit self, cell % @current.owners.size)
     :undo => @undo()
     :hint => @ask_for_hint()
   }
@@ -187,8 +177,8 @@ fn expect_hints_to_win(edit played: Game) {
   for _ in 0..played.route.size {
     played.ask_for_hint()
     hint = played.hint else break
-    played.pick_at(hint.second)
-    played.pick_at(hint.first)
+    pick_cell(edit played, hint.second)
+    pick_cell(edit played, hint.first)
   }
 
   expect played.is_won()

@@ -1,6 +1,6 @@
-import ./counts { possible_counts }
 import ./election { Race, count_seats }
 import ./generator
+import ./helpers/counts { possible_counts }
 
 table goal_words(level: Level) -> Str {
   :first_trade or :pack or :dead_heat or :one_in_three => "Win Gold more seats than Purple."

@@ -1,6 +1,6 @@
 import system { FakeDisk }
 import tasks
-import ./disks { write_in_place }
+import ./helpers/disks { write_in_place }
 
 with Fs, Disk, FileInfo, FileControl = FakeDisk.new()
 

@@ -1,6 +1,6 @@
 import ./election { Party }
+import ./helpers/sketches { plan_of, voters_of }
 import ./plan { Trade }
-import ./sketches { plan_of, voters_of }
 
 fn sample() -> Frame {
   draw(plan_of(["AAABB", "AACBB", "CCCCB"]), voters_of(["33210", "33300", "00000"]), smallest)

@@ -1,6 +1,6 @@
+import ./helpers/sketches { plan_of, three_row_puzzle, voters_of }
 import ./plan { Trade }
 import ./puzzle { Puzzle }
-import ./sketches { plan_of, three_row_puzzle, voters_of }
 
 fn text_of(played: Game) -> Text {
   var session = ui.Session.new((width, 10))

@@ -1,6 +1,4 @@
-import ./sketches { plan_of, try_plan }
-
-fn three_rows() -> Plan { plan_of(["AAAAA", "BBBBB", "CCCCC"]) }
+import ./helpers/sketches { plan_of, three_rows, try_plan }
 
 test "a plan needs equal, connected districts" {
   expect try_plan(["AAB", "ABB"]) is not none

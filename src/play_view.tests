@@ -1,6 +1,7 @@
 import ./generator
-import ./sketches { make_trade, three_row_puzzle, with_arrows }
-import ./solver
+import ./helpers/keys { keys_to_pick, keys_to_trade, place_of, with_arrows }
+import ./helpers/moves { legal_trade, make_trade }
+import ./helpers/sketches { three_row_puzzle }
 
 fn render(edit session: ui.Session, edit played: Game) -> Text {
   frame = session.render((edit provider) => with ui.View = edit provider {
@@ -111,22 +112,18 @@ type Cell = Int where 0 <= it < 25
 type Move = trade(u8) | pick(Cell) | pick_partner(u8) | put_down | undo | hint
 type Moves = List<Move> where it.size <= 20
 
-fn keys_to_pick(cell: Int) -> Text {
-  with_arrows("^^^^<<<<{"v".repeat(cell / 5)}{">".repeat(cell % 5)} ")
-}
-
 fn keys_for(move: Move, played: Game) -> Text {
+  shape = played.current.grid
   match move {
     :trade(choice) => {
-      legal = solver.border_trades(played.current)
-        .filter(trade => played.current.after(trade) is not none)
-      trade = legal[choice % legal.size]
-      "\x1b{keys_to_pick(trade.first)}{keys_to_pick(trade.second)}"
+      trade = legal_trade(played.current, choice)
+      "\x1b{keys_to_trade(place_of(shape, trade.first), place_of(shape, trade.second))}"
     }
-    :pick(cell) => keys_to_pick(cell)
+    :pick(cell) => keys_to_pick(place_of(shape, cell))
     :pick_partner(choice) => {
       partners = played.current.partners(played.held else played.cursor)
-      if partners.is_empty() { " " } else { keys_to_pick(partners[choice % partners.size]) }
+      if partners.is_empty() { return " " }
+      keys_to_pick(place_of(shape, partners[choice % partners.size]))
     }
     :put_down => "\x1b"
     :undo => "u"
@@ -141,7 +138,7 @@ test "after any play, the screen shows each cell's voters and mark, and each rac
   var played = Game(generator.generate(:pack, 0))
   var session = ui.Session.new((map_columns + 1 + panel.width, 18))
   for move in moves {
-    session.send_keys(keys_for(move, played), uses_alt: false)
+    session.send_keys(with_arrows(keys_for(move, played)), uses_alt: false)
     screen = render(edit session, edit played)
     expect tiles_on(screen) == List.filled_by(25, cell => expected_tile(played, cell))
 

@@ -1,15 +1,4 @@
-import ./sketches { plan_of, voters_of }
-
-// Gold has one seat of three, and takes a second if cells 0 and 9 are traded.
-fn puzzle_with(goal: Goal, solution: [(Size, Size)]) -> Puzzle? {
-  trades = solution.map(((first, second)) => Trade { first, second })
-  Puzzle.of(
-    plan_of(["AAAAA", "BBBBB", "CCCCC"]),
-    voters_of(["33330", "33000", "00000"]),
-    goal,
-    trades,
-  )
-}
+import ./helpers/sketches { puzzle_with }
 
 test "a puzzle comes with trades that win it" {
   expect puzzle_with(:most_seats, [(0, 9)]) is not none

@@ -1,5 +1,5 @@
+import ./helpers/moves { make_trade }
 import ./plan { Trade }
-import ./sketches { make_trade }
 
 fn win(edit run: App) {
   for trade in copy run.game.route { make_trade(edit run.game, trade) }
@@ -66,7 +66,8 @@ test "other counties with any work come after the eight, by map and then seed" {
   expect text.contains("0 of 8 maps won") and text.count("not started") == 8
 }
 
-// Works out a map's figures from its drawing alone, in the ticket's words, and returns their lines.
+// Works out a map's figures from its drawing alone, without using src/election or src/waste, and
+// returns their lines.
 fn recount(rows: [Str]) -> List<Text> {
   cells = rows.flat_map(row => row.words().list())
   var races = List<Text>(), seats = [0, 0, 0], wasted = [0, 0]

@@ -1,7 +1,7 @@
 import system { FakeDisk }
-import ./disks { write_in_place }
+import ./helpers/disks { write_in_place }
+import ./helpers/moves { make_trade }
 import ./plan { Trade }
-import ./sketches { make_trade }
 
 with Fs, Disk, FileInfo, FileControl = FakeDisk.new()
 

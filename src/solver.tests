@@ -1,4 +1,4 @@
-import ./sketches { plan_of, voters_of }
+import ./helpers/sketches { plan_of, voters_of }
 
 fn blocks() -> Plan { plan_of(["AAABB", "AACBB", "CCCCB"]) }
 

@@ -1,12 +1,12 @@
 // A Session runs the view with no terminal.
-import ./counts { can_shut_gold_out }
 import ./election { GoldVotes, count_races, count_seats }
 import ./generator
+import ./helpers/counts { can_shut_gold_out }
+import ./helpers/keys { Place, keys_to_pick, keys_to_trade, place_of, with_arrows }
+import ./helpers/moves { challenged, legal_trade }
 import ./plan { Plan, Trade }
 import ./puzzle { Puzzle }
 import ./record { Record, Win }
-import ./sketches { challenged, with_arrows }
-import ./solver
 
 // Here each search ends before the next key.
 fn render(edit session: ui.Session, edit state: App) -> Text {
@@ -66,12 +66,8 @@ test "a screen of any size can be drawn" (columns: u8, rows: u8) {
   _ = render(edit session, edit state)
 }
 
-// Moves the cursor to a cell and picks it.
 fn pick_by_keys(edit state: App, cell: Size) -> Text {
-  shape = state.game.current.grid
-  to_corner = "^".repeat(shape.height) + "<".repeat(shape.width)
-  to_cell = "v".repeat(shape.row_of(cell)) + ">".repeat(shape.column_of(cell))
-  type_keys(edit state, "{to_corner}{to_cell} ")
+  type_keys(edit state, keys_to_pick(place_of(state.game.current.grid, cell)))
 }
 
 // Returns the voters that are drawn in these columns of the screen.
@@ -154,10 +150,8 @@ test "another seed's county names the way back, in play and after a win, and sti
   expect not type_keys(edit state, "n").contains("go back")
 }
 
-// Trades two cells, each given as its row and column, counted from 1.
-fn trade_at(edit state: App, first: (Int, Int), second: (Int, Int)) -> Text {
-  cells = [first, second].map(((row, column)) => Size((row - 1) * state.level.width + column - 1))
-  trade_by_keys(edit state, Trade { first: cells[0], second: cells[1] })
+fn trade_at(edit state: App, first: Place, second: Place) -> Text {
+  type_keys(edit state, keys_to_trade(first, second))
 }
 
 fn is_on_first_map(state: App) -> Bool {
@@ -705,11 +699,7 @@ fn take_step(edit state: App, edit model: Model, step: Step) {
 
   if state.game.is_won() { return }
   trade = match step {
-    :trade(choice) => {
-      districts = state.game.current
-      legal = solver.border_trades(districts).filter(trade => districts.after(trade) is not none)
-      legal[choice % legal.size]
-    }
+    :trade(choice) => legal_trade(state.game.current, choice)
     :follow_route => state.game.route[0]
     else => return
   }

@@ -9,10 +9,10 @@ import server/scenarios {
   set_disk_fault, start_command, write_file,
 }
 import ./app { App }
-import ./disks { write_in_place }
+import ./helpers/disks { write_in_place }
+import ./helpers/keys { keys_to_trade, with_arrows }
 import ./main
 import ./progress { Progress }
-import ./sketches { with_arrows }
 import ./view
 
 fn screen_of(game: HostProcess) -> Text {
@@ -43,15 +43,6 @@ fn quit(game: HostProcess) {
   expect game.wait_for_exit(1s) == 0
 }
 
-// The keys that trade two cells, each given as its row and column, counted from 1.
-fn trade(first: (Int, Int), second: (Int, Int)) -> Text {
-  picks = [first, second].map(((row, column)) => {
-    "^^^^^^<<<<<<<{"v".repeat(row - 1)}{">".repeat(column - 1)} "
-  })
-
-  picks.join("")
-}
-
 fn expect_refusal(arguments: Str, reason: Str) {
   before = read_file("a")
   result = run_command(arguments, has_terminal: true)
@@ -63,8 +54,8 @@ test "a game that's killed goes on where it was, or at the map that's asked for"
   set_time_limit(120s)
   scenarios.run(main.main, autostart: false, () => {
     first = start_game("--save a --seed 42")
-    press(first, "{trade((1, 3), (2, 2))}n", "Fernmont County")
-    press(first, trade((2, 1), (4, 2)), "Trades 1,")
+    press(first, "{keys_to_trade((1, 3), (2, 2))}n", "Fernmont County")
+    press(first, keys_to_trade((2, 1), (4, 2)), "Trades 1,")
     first.signal(:kill)
     _ = first.wait_for_exit(1s)
 
@@ -112,13 +103,13 @@ test "hints outlast an undo, a restart and quitting, and count toward a later wi
   set_time_limit(120s)
   scenarios.run(main.main, autostart: false, () => {
     first = start_game("--save a --seed 42")
-    first.type_text(with_arrows("hh{trade((1, 3), (2, 2))}uh"))
+    first.type_text(with_arrows("hh{keys_to_trade((1, 3), (2, 2))}uh"))
     quit(first)
     expect part_on("Wrenford", report()).contains("0 trades and 2 hints so far")
 
     press(
       start_game("--save a"),
-      "r{trade((1, 4), (3, 4))}",
+      "r{keys_to_trade((1, 4), (3, 4))}",
       "in 1 trade. Par is 1. You took 2 hints.",
     )
     expect part_on("Wrenford", report()).contains("Best win: 1 trade and 2 hints")
@@ -126,7 +117,7 @@ test "hints outlast an undo, a restart and quitting, and count toward a later wi
 }
 
 fn win_in_two(game: HostProcess) {
-  press(game, trade((1, 3), (2, 2)) + trade((2, 4), (3, 4)), "You won in 2 trades.")
+  press(game, keys_to_trade((1, 3), (2, 2)) + keys_to_trade((2, 4), (3, 4)), "You won in 2 trades.")
 }
 
 test "the report has the earliest of the wins with the fewest trades" with scenarios {
@@ -134,7 +125,7 @@ test "the report has the earliest of the wins with the fewest trades" with scena
   scenarios.run(main.main, autostart: false, () => {
     game = start_game("--save a --seed 42")
     win_in_two(game)
-    for winning in [trade((1, 4), (3, 4)), trade((1, 3), (2, 4))] {
+    for winning in [keys_to_trade((1, 4), (3, 4)), keys_to_trade((1, 3), (2, 4))] {
       press(game, "r", "Trades 0,")
       press(game, winning, "You won in 1 trade.")
     }
@@ -156,7 +147,11 @@ test "a shorter win with a hint doesn't displace a longer one with none" with sc
   scenarios.run(main.main, autostart: false, () => {
     game = start_game("--save a --seed 42")
     win_in_two(game)
-    press(game, "rh{trade((1, 4), (3, 4))}", "You won in 1 trade. Par is 1. You took 1 hint.")
+    press(
+      game,
+      "rh{keys_to_trade((1, 4), (3, 4))}",
+      "You won in 1 trade. Par is 1. You took 1 hint.",
+    )
     part = part_on("Wrenford", report())
     expect part.contains("Best win: 2 trades and 0 hints")
       and final_rows(part) == "CCCBB CAAAB CAABB"
@@ -169,7 +164,7 @@ test "the report counts a tie and a gap for Purple, and half of its file is refu
   scenarios.run(main.main, autostart: false, () => {
     game = start_game("--save a --seed 42 --map 4")
     cracking = [((4, 6), (5, 7)), ((3, 3), (4, 1)), ((4, 5), (4, 7)), ((3, 7), (4, 4))]
-    press(game, cracking.map(((a, b)) => trade(a, b)).join(""), "You won in 4")
+    press(game, cracking.map(((a, b)) => keys_to_trade(a, b)).join(""), "You won in 4")
     tying = [
       ((5, 4), (6, 5)),
       ((1, 4), (2, 5)),
@@ -177,7 +172,7 @@ test "the report counts a tie and a gap for Purple, and half of its file is refu
       ((4, 3), (5, 4)),
       ((5, 4), (6, 1)),
     ]
-    press(game, "n" + tying.map(((a, b)) => trade(a, b)).join(""), "You won in 5")
+    press(game, "n" + tying.map(((a, b)) => keys_to_trade(a, b)).join(""), "You won in 5")
     quit(game)
 
     text = report()
@@ -198,7 +193,7 @@ test "another seed's win is kept and reported, but isn't one of the eight" with 
   scenarios.run(main.main, autostart: false, () => {
     first = start_game("--save a --seed 42")
     press(first, "c", "Ashridge County")
-    press(first, trade((2, 1), (2, 2)), "You won in 1 trade.")
+    press(first, keys_to_trade((2, 1), (2, 2)), "You won in 1 trade.")
     first.type_text("c")
     quit(first)
     text = report()
@@ -226,7 +221,7 @@ test "a report needs a whole save and no other option, and works during a game" 
 
     game = start_game("--save a --seed 42")
     expect report().contains("Seed 42: 0 of 8 maps won")
-    press(game, trade((1, 3), (2, 2)), "Trades 1,")
+    press(game, keys_to_trade((1, 3), (2, 2)), "Trades 1,")
     expect part_on("Wrenford", report()).contains("1 trade and 0 hints so far")
     press(game, "ry", "Trades 0,")
     expect part_on("Wrenford", report()).contains("not started")
@@ -262,7 +257,7 @@ test "while saving fails the game goes on and says so, and leaving tries again" 
   scenarios.run(main.main, autostart: false, () => {
     game = start_game("--save a --seed 42")
     set_disk_fault(:full)
-    press(game, trade((1, 3), (2, 2)), "Work isn't saved!")
+    press(game, keys_to_trade((1, 3), (2, 2)), "Work isn't saved!")
     expect screen_of(game).contains("Trades 1,")
 
     is_mended = each(true, false)
@@ -282,9 +277,9 @@ test "a trade that was shown with no warning outlasts a failing disk and a power
   set_time_limit(120s)
   scenarios.run(main.main, autostart: false, () => {
     game = start_game("--save a --seed 42")
-    press(game, trade((1, 3), (2, 2)), "Trades 1,")
+    press(game, keys_to_trade((1, 3), (2, 2)), "Trades 1,")
     simulate(() => {
-      game.type_text(with_arrows(trade((1, 3), (2, 2))))
+      game.type_text(with_arrows(keys_to_trade((1, 3), (2, 2))))
       wait(2s)
     })
 
@@ -299,7 +294,7 @@ test "a trade that was shown with no warning outlasts a failing disk and a power
 // Starts a game on a new save, and wins its first map.
 fn start_and_win(save: Str) -> HostProcess {
   game = start_game("--save {save} --seed 42")
-  press(game, trade((1, 4), (3, 4)), "You won in 1 trade.")
+  press(game, keys_to_trade((1, 4), (3, 4)), "You won in 1 trade.")
   game
 }
 
@@ -440,7 +435,7 @@ test "presses of c don't pile up, and keys behind one change neither county" wit
   set_time_limit(120s)
   scenarios.run(main.main, autostart: false, () => {
     game = start_game("--save a --seed 42")
-    press(game, trade((1, 3), (2, 2)), "Trades 1,")
+    press(game, keys_to_trade((1, 3), (2, 2)), "Trades 1,")
     press(game, "ccuhryccc", "Ashridge County, seed 43")
     wait(5s)
     expect screen_of(game).contains("seed 43") and not report().contains("Ashridge")
@@ -498,7 +493,7 @@ type Choices = List<u8> where it.size <= 12
 test "after each of any keys, the file has all the progress that the keys made" (choices: Choices)
     with scenarios {
   set_time_limit(120s)
-  (idle, winning) = (trade((1, 3), (2, 2)), trade((1, 4), (3, 4)))
+  (idle, winning) = (keys_to_trade((1, 3), (2, 2)), keys_to_trade((1, 4), (3, 4)))
   actions: List<Text> = [idle, winning, "h", "u", "r", "y", "ry", "n", "p", "c"]
   scenarios.run(main.main, autostart: false, () => {
     game = start_game("--save a --seed 42")
@@ -521,7 +516,7 @@ test "keys that are typed ahead of h, n or p do what they would have done after 
   leaves_at_once: Bool,
 ) with scenarios {
   set_time_limit(120s)
-  (idle, winning) = (trade((1, 3), (2, 2)), trade((1, 4), (3, 4)))
+  (idle, winning) = (keys_to_trade((1, 3), (2, 2)), keys_to_trade((1, 4), (3, 4)))
   actions: List<Text> = [idle, winning, "h", "u", "r", "y", "\x19", "np", "p", "?"]
   keys = "h" + choices.map(choice => actions[choice % actions.size]).join("")
   var twin = App(:first_trade, 42)

@@ -1,5 +1,6 @@
+import ./helpers/moves { make_trade }
+import ./helpers/sketches { three_row_puzzle }
 import ./plan { Trade }
-import ./sketches { make_trade, three_row_puzzle }
 
 fn screen_after(trades: [(Size, Size)]) -> Text {
   var played = Game(three_row_puzzle()), session = ui.Session.new((80, 14)), shows_races = false

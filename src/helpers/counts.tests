@@ -1,8 +1,8 @@
 // Finds the counts that a map could have, for the tests of several modules.
-import ./election { Race, count_races, voters_per_cell }
-import ./level { Level }
-import ./plan { Plan, Trade }
-import ./puzzle { Puzzle }
+import ../election { Race, count_races, voters_per_cell }
+import ../level { Level }
+import ../plan { Plan, Trade }
+import ../puzzle { Puzzle }
 
 // Returns every way to write `total` as `count` multiples of `step`, from largest to smallest.
 fn splits(total: Int, count: Int, most: Int, step: Int) -> List<List<Int>> {
