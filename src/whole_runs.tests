@@ -2,7 +2,6 @@
 import file_details
 import io
 import json
-import extra/term_ui as ui
 import extra/tui
 import server/scenarios {
   HostProcess, becomes_true, main_host, remove_file, power_loss, wait, read_file, run_command,
@@ -11,9 +10,9 @@ import server/scenarios {
 import ./app { App }
 import ./helpers/disks { write_in_place }
 import ./helpers/keys { keys_to_trade, with_arrows }
+import ./helpers/screens { type_keys }
 import ./main
 import ./progress { Progress }
-import ./view
 
 fn screen_of(game: HostProcess) -> Text {
   var pane = tui.Pane.new(80, 22, 0)
@@ -476,18 +475,6 @@ test "--help lists --seats" with scenarios {
   })
 }
 
-// Plays the keys on the view alone, waiting for each search, and returns the screen.
-fn play_patiently(edit twin: App, keys: Str) -> Text {
-  var session = ui.Session.new((80, 22))
-  session.send_keys(with_arrows(keys))
-  frame = session.render((edit provider) => with ui.View = edit provider {
-    view.show(edit twin, :saved)
-    twin.run_search()
-  })
-
-  frame.text().trim_end()
-}
-
 type Choices = List<u8> where it.size <= 12
 
 test "after each of any keys, the file has all the progress that the keys made" (choices: Choices)
@@ -500,7 +487,7 @@ test "after each of any keys, the file has all the progress that the keys made" 
     var twin = App(:first_trade, 42)
     for choice in choices {
       keys = actions[choice % actions.size]
-      expected = play_patiently(edit twin, keys)
+      expected = type_keys(edit twin, keys, :saved).trim_end()
       game.type_text(with_arrows(keys))
       wait(100ms)
       expect screen_of(game).trim_end() == expected
@@ -520,7 +507,7 @@ test "keys that are typed ahead of h, n or p do what they would have done after 
   actions: List<Text> = [idle, winning, "h", "u", "r", "y", "\x19", "np", "p", "?"]
   keys = "h" + choices.map(choice => actions[choice % actions.size]).join("")
   var twin = App(:first_trade, 42)
-  expected = play_patiently(edit twin, keys)
+  expected = type_keys(edit twin, keys, :saved).trim_end()
   scenarios.run(main.main, autostart: false, () => {
     game = start_game("--save a --seed 42")
     game.type_text(with_arrows(keys))

@@ -1,6 +1,6 @@
 // Types into the built program, PROGRAM, on a terminal of its own, and checks what it draws.
 //
-// Whole screens and whole games are tested in src/view.tests.
+// Whole screens and whole games are tested in src/view_tests.
 import settings
 import ./terminals { Running }
 

@@ -1,0 +1,36 @@
+// What the help says, and the keys that open and close it.
+import ../app { App }
+import ../helpers/screens { screen_after, type_keys }
+import ../save_file { Saving }
+
+test "the help fits the screen, and leaves the game as it was" {
+  expect screen_after("?").contains("Press Space to play.") and not screen_after("?").contains("…")
+  expect screen_after("> ?vn ") == screen_after("> ")
+}
+
+test "the help names the keys that keep and drop trades" {
+  expect screen_after("?").contains(
+    each(
+      "r  restart this county (y confirms)",
+      "n  next map, with the starting seed",
+      "c  another county for this map only",
+      "s  after a win",
+      "every county stays as you left it.",
+    )
+  )
+}
+
+test "the help says whether work is saved" {
+  var state = App(:first_trade, 1)
+  state.shows_help = true
+  cases: List<(Saving, Str)> = [
+    (:off, "Nothing is saved unless you start with --save FILE."),
+    (:saved, "Each change is saved to your file as you make it."),
+    (:failed("another file has taken its place"), "isn't saved: another file has taken its place"),
+  ]
+  for (saving, words) in cases {
+    screen = type_keys(edit state, "", saving)
+    expect screen.contains("Press Space to play.") and not screen.contains("…")
+    expect cases.map(((_, other)) => screen.contains(other)) == cases.map(case => case.1 == words)
+  }
+}
