@@ -1,5 +1,5 @@
 // Saves with the built program, PROGRAM, to check what a fake disk can't: the system's own locks
-// and renames, and the limits in package.stet. The rules are tested in src/whole_runs.tests.
+// and renames, and the limits in package.stet. The rules are tested in src/whole_runs.
 import exec
 import file_details
 import io

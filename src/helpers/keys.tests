@@ -4,6 +4,9 @@ import ../grid { Grid }
 // A cell's row and column, counted from 1.
 pub type Place = (Int, Int)
 
+// Each picks from a test's own list of keys.
+pub type Choices = List<u8> where it.size <= 12
+
 // This reaches the top left cell from anywhere on the largest map.
 const to_corner = "^^^^^^<<<<<<<"
 
