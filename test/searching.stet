@@ -44,7 +44,13 @@ fn main() {
     panic("the trade isn't in {report}")
   }
 
-  var slow = start("{program} --map 8 --seats 0 --seed 51")
+  slowest: Command = "{program} --map 8 --seats 0 --seed 51"
+  var slow = start(slowest), shrunk = start(slowest)
+  shrunk.press("c", "")
+  shrunk.watch(1s)
+  shrunk.resize(79, 22)
+
+  pressed = Clock.monotonic()
   slow.press("c", "")
   slow.watch(1.5s)
   if not ["Looking for a county...", "seed 60"].any(text => slow.text().contains(text)) {
@@ -55,4 +61,22 @@ fn main() {
   slow.press("", "arrows move")
   if slow.text().contains("Looking") { panic("it still says that it's looking") }
   expect_to_leave(slow, "", "q", 0)
+
+  // A small terminal doesn't show when its search ends, so it gets twice what the same one took.
+  shrunk.watch(Clock.monotonic() - pressed)
+  expect_county_once_enlarged(shrunk)
+}
+
+fn expect_county_once_enlarged(take game: Running) {
+  if game.text().trim() != "Enlarge the terminal to 80 by 22, or press q to quit." {
+    panic("a small terminal shows {game.text()}")
+  }
+
+  game.resize(80, 22)
+  game.press("", "q quit")
+  if not game.text().contains("Fernbury County, seed 60") or game.text().contains("Looking") {
+    panic("the search didn't end behind the small terminal: {game.text()}")
+  }
+
+  expect_to_leave(game, "", "q", 0)
 }

@@ -48,6 +48,12 @@ pub fn Running.type_steadily(edit self, keys: Str) {
   }
 }
 
+pub fn Running.resize(edit self, columns: Int, rows: Int) {
+  terminal = Exec.stream(@child, :input) else panic("it has no terminal")
+  @screen.resize(columns, rows)
+  if Exec.resize(terminal, rows, columns) is :failed(_) { panic("it can't be resized") }
+}
+
 pub fn Running.kill(take self) {
   _ = Exec.signal(@child, :kill, false)
   _ = exec.wait_for_end(@child)

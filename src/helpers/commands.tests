@@ -1,7 +1,10 @@
 // Runs copies of the real main on a simulated machine, which has a disk and terminals. Call these
 // inside `scenarios.run`. The save is named "a" unless a test gives another.
+import io
 import extra/tui
-import server/scenarios { HostProcess, becomes_true, read_file, run_command, start_command }
+import server/scenarios {
+  HostProcess, becomes_true, main_host, read_file, run_command, start_command,
+}
 import ./keys { with_arrows }
 
 pub fn screen_of(game: HostProcess) -> Text {
@@ -52,3 +55,7 @@ pub fn part_on(name: Str, text: Str) -> Text {
 }
 
 pub fn contents_of(name: Str) -> Text { read_file(name) else panic("{name} is missing") }
+
+pub fn change_disk(change: fn() fails io.Error) {
+  main_host().run_function(() => change() catch e { panic("{e}") })
+}

@@ -34,3 +34,15 @@ test "the help says whether work is saved" {
     expect cases.map(((_, other)) => screen.contains(other)) == cases.map(case => case.1 == words)
   }
 }
+
+test "n, c and h do nothing on the opening help, and each of four keys closes it" {
+  var state = App(:first_trade, 42), untouched = App(:first_trade, 42)
+  state.shows_help = true
+  help = type_keys(edit state, "")
+  expect type_keys(edit state, "nch") == help
+
+  screen = type_keys(edit state, each(" ", "\r", "\x1b", "?"))
+  expect screen.lines()[0] == "Map 1 of 8: One trade  Wrenford County, seed 42"
+  expect state.game.held is none and state.game.hint is none
+  expect screen == type_keys(edit untouched, "") and state == untouched
+}

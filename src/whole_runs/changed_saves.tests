@@ -1,8 +1,8 @@
 // Saving and leaving after someone else has changed the file.
 import file_details
 import io
-import server/scenarios { HostProcess, main_host, read_file, remove_file }
-import ../helpers/commands { screen_of, press, start_game, quit, report, contents_of }
+import server/scenarios { HostProcess, read_file, remove_file }
+import ../helpers/commands { change_disk, contents_of, press, quit, report, screen_of, start_game }
 import ../helpers/disks { write_in_place }
 import ../helpers/keys { keys_to_trade }
 import ../main
@@ -31,10 +31,6 @@ fn leave(game: HostProcess, way: Leaving) -> Int? {
 fn expect_unsaved_exit(game: HostProcess, way: Leaving = :q) {
   expect leave(game, way) == if way is :q | :ctrl_c { 1 } else { usual_exit(way) }
   expect (game.stderr() + game.terminal_output()).contains("your work isn't saved")
-}
-
-fn change_disk(change: fn() fails io.Error) {
-  main_host().run_function(() => change() catch e { panic("{e}") })
 }
 
 fn copy_over_save(contents: Str) { change_disk(() => write_in_place("a", contents)) }
@@ -142,5 +138,23 @@ test "a save that's moved over the link is kept, with a warning" with scenarios 
     press(game, "n", "Work isn't saved!")
     expect_unsaved_exit(game)
     expect report().contains("Seed 7:")
+  })
+}
+
+test "a folder in the save's place stays empty, and the help says why work isn't saved"
+    with scenarios {
+  set_time_limit(120s)
+  scenarios.run(main.main, autostart: false, () => {
+    game = start_game("--save b --seed 42")
+    press(game, "?", "Next time, every county will be as you left it.")
+    press(game, " ", "Goal:")
+    remove_file("b")
+    change_disk(() => io.make_folders("b"))
+
+    press(game, "n", "Work isn't saved!")
+    press(game, "?", "try once more to save, and quit")
+    expect screen_of(game).contains("Work isn't saved: it's a folder")
+    expect_unsaved_exit(game)
+    change_disk(() => { expect io.list_names("b").is_empty() })
   })
 }

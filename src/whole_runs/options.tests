@@ -1,6 +1,7 @@
 // The command lines that are refused, and `--help`.
-import server/scenarios { read_file, run_command }
-import ../helpers/commands { start_game, quit, expect_refusal }
+import io
+import server/scenarios { CommandResult, read_file, run_command }
+import ../helpers/commands { change_disk, expect_refusal, quit, start_game }
 import ../main
 
 test "--seats is refused with its reason, and creates or changes no file" with scenarios {
@@ -33,5 +34,21 @@ test "--help lists --seats" with scenarios {
   scenarios.run(main.main, autostart: false, () => {
     result = run_command("--help")
     expect result.exit_code == 0 and result.stdout.contains("  --seats N  ")
+  })
+}
+
+test "a folder is refused by name, as a save or for a report" with scenarios {
+  scenarios.run(main.main, autostart: false, () => {
+    change_disk(() => io.make_folders("b"))
+    expect run_command(each("--save b --seed 42", "--report b"))
+      == CommandResult { exit_code: 1, stderr: "districts: can't use b: it's a folder\n" }
+  })
+}
+
+test "a seed that's out of range is refused, and makes no file" with scenarios {
+  scenarios.run(main.main, autostart: false, () => {
+    result = run_command("--seed {each("4294967296", "-1")} --save e", has_terminal: true)
+    expect result.exit_code == 2 and result.stderr.contains("--seed must be from 0 to 4294967295")
+    expect read_file("e") is none
   })
 }

@@ -1,6 +1,6 @@
 // What `--report` says about the games that were played.
 import server/scenarios { HostProcess, read_file, write_file }
-import ../helpers/commands { screen_of, press, start_game, quit, expect_refusal, report, part_on }
+import ../helpers/commands { expect_refusal, part_on, press, quit, report, screen_of, start_game }
 import ../helpers/keys { keys_to_trade, with_arrows }
 import ../main
 

@@ -2,7 +2,7 @@
 import json
 import server/scenarios { power_loss, read_file, run_command, set_disk_fault, wait, write_file }
 import ../app { App }
-import ../helpers/commands { screen_of, press, start_game, quit, expect_refusal }
+import ../helpers/commands { expect_refusal, part_on, press, quit, report, screen_of, start_game }
 import ../helpers/keys { Choices, keys_to_trade, with_arrows }
 import ../helpers/screens { type_keys }
 import ../main
@@ -109,5 +109,33 @@ test "after each of any keys, the file has all the progress that the keys made" 
     }
 
     expect App.resume(twin.progress()).progress() == twin.progress()
+  })
+}
+
+test "a save keeps no cursor or marked hint, so the next h counts" with scenarios {
+  set_time_limit(120s)
+  scenarios.run(main.main, autostart: false, () => {
+    first = start_game("--save a --seed 42")
+    opening = screen_of(first)  // The cursor is on the top left cell, and nothing is marked.
+    press(first, ">h", "Hint: trade the cells")
+    quit(first)
+
+    second = start_game("--save a")
+    expect screen_of(second) == opening
+    press(second, "h", "Hint: trade the cells")
+    quit(second)
+    expect part_on("Wrenford", report()).contains("0 trades and 2 hints so far")
+  })
+}
+
+test "with no terminal a new save is left empty, and any seed can then start on it" with scenarios {
+  set_time_limit(120s)
+  scenarios.run(main.main, autostart: false, () => {
+    result = run_command("--save c --seed 42")
+    expect result.exit_code == 1 and result.stderr.contains("can't use the terminal")
+    expect read_file("c") == ""
+
+    quit(start_game("--save c --seed 7"))
+    expect report("c").contains("Seed 7: 0 of 8 maps won")
   })
 }

@@ -2,7 +2,7 @@
 import json
 import server/scenarios { wait }
 import ../app { App }
-import ../helpers/commands { screen_of, press, start_game, quit, report, part_on, contents_of }
+import ../helpers/commands { contents_of, part_on, press, quit, report, screen_of, start_game }
 import ../helpers/keys { Choices, keys_to_trade, with_arrows }
 import ../helpers/screens { type_keys }
 import ../main
