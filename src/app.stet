@@ -10,9 +10,6 @@ import ./puzzle { Puzzle }
 
 pub data FlawedCounty { county: County, flaw: Flaw }
 
-// A job that may take seconds.
-pub type Search = another_county | next_map | previous_map | hint
-
 // Each seed has its own county for every level, so a class that shares one gets the same maps.
 pub type App {
   pub readonly run_seed: u32,                 // The seed that the run started with.
@@ -25,8 +22,6 @@ pub type App {
   pub readonly asks_to_restart: Bool = false,
   pub shows_races: Bool = false,  // A win opens on its maps, so leaving or restarting clears this.
   pub shows_help: Bool = false,
-  pub search: Search? = none,  // It's been asked for, and hasn't ended yet.
-  pub is_search_slow: Bool = false,
 }
   claim every method { @run_seed == old @run_seed and @challenge == old @challenge }
 
@@ -206,17 +201,6 @@ pub fn App.another_county(edit self) {
   while @game.puzzle.voters == voters {
     seed = seed +% 1
     @open(@level, seed)
-  }
-}
-
-pub fn App.run_search(edit self) {
-  search = @search.take() else return
-  @is_search_slow = false
-  match search {
-    :another_county => @another_county()
-    :next_map => @next_map()
-    :previous_map => @previous_map()
-    :hint => @game.ask_for_hint()
   }
 }
 

@@ -1,20 +1,30 @@
-// Runs the App's search on another thread, so that the view goes on reading keys.
+// Runs the view, and its searches on another thread, so that it goes on reading keys.
 //
-// The search works on a copy of the App, which then takes its place. So the view mustn't change
-// anything that matters while there's a search. The keys that it holds back are kept here, and
-// given to it afterward.
+// A search works on a copy of the App, which then takes its place. So no key may change the App
+// meanwhile. Keys are held back here, and given to the view afterward.
 import cores
 import screen_io { ScreenIo }
 import tasks
 import extra/term_ui as ui
 import extra/tui { Event }
 import ./app { App }
+import ./save_file { Saving }
+import ./search { Job, Search }
 import ./view
 
-// This is woken when a search starts or ends.
-pub const changed = tasks.Notify.new()
+// All that a pass of the view may change.
+type ViewState { app: App, search: Search? = none }
 
-pub shared port Searches = Handoff {
+// How far the other thread has got with the view's search.
+type Stage = idle | started(Job, App) | running | finished(App)
+
+// What a key does can depend on the size of the terminal that it was typed at.
+type TypedKey { event: Event, size: (Int, Int) }
+
+// The keys aren't in the ViewState, since that's copied for every event.
+type Handoff { stage: Stage = :idle, keys: Deque<TypedKey> = Deque() }
+
+shared port Searches = Handoff {
   start,
   take_started,
   finish,
@@ -25,33 +35,33 @@ pub shared port Searches = Handoff {
   drop_keys,
 }
 
-// What a key does can depend on the size of the terminal that it was typed at.
-pub type TypedKey { event: Event, size: (Int, Int) }
+// This is woken when a search starts or finishes.
+const changed = tasks.Notify.new()
 
-pub type Handoff {
-  started: App? = none,
-  finished: App? = none,
-  is_searching: Bool = false,
-  keys: Deque<TypedKey> = Deque(),
+fn Handoff.start(edit self, job: Job, take app: App) {
+  @stage = :started(job, app)
+  changed.wake_all()
 }
 
-pub fn Handoff.new() -> Handoff { Handoff {} }
+fn Handoff.take_started(edit self) -> (Job, App)? {
+  if @stage is :started(_, _) and replace(edit @stage, :running) is :started(job, app) {
+    return (job, app)
+  }
 
-fn Handoff.start(edit self, take app: App) {
-  (@started, @is_searching) = (app, true)
-  changed.wake_all()
+  none
 }
 
 fn Handoff.finish(edit self, take app: App) {
-  (@finished, @is_searching) = (app, false)
+  @stage = :finished(app)
   changed.wake_all()
 }
 
-fn Handoff.take_started(edit self) -> App? { @started.take() }
+fn Handoff.take_finished(edit self) -> App? {
+  if @stage is :finished(_) and replace(edit @stage, :idle) is :finished(app) { return app }
+  none
+}
 
-fn Handoff.take_finished(edit self) -> App? { @finished.take() }
-
-fn Handoff.is_busy(self) -> Bool { @is_searching }
+fn Handoff.is_busy(self) -> Bool { @stage is :started(_, _) | :running }
 
 fn Handoff.keep_key(edit self, take key: TypedKey) { @keys.push_back(key) }
 
@@ -59,65 +69,98 @@ fn Handoff.next_key(edit self) -> TypedKey? { @keys.pop_front() }
 
 fn Handoff.drop_keys(edit self) { @keys.clear() }
 
-// Does each search until it's canceled, which also stops one that's under way.
-pub fn work() {
-  while changed.wait_for_item(() => Searches.take_started()) is :ok(app) {
+// Runs the view until it ends. A search that's under way then, and the keys behind it, get
+// `time_to_catch_up` to finish, if that's given. Whatever is left is dropped.
+pub fn run_view(
+  edit app: App,
+  time_to_catch_up: Duration?,
+  save: concurrent fn(App) -> Saving,
+) -> ui.Ending {
+  options = ui.Options {
+    uses_mouse: false,
+    uses_alt: false,
+    redraw_on: changed,
+    // A search's result is only taken up after a redraw. The usual pause between redraws would be
+    // added to every quick search, and keys that are typed ahead would wait for all those pauses.
+    frame_interval: 0ms,
+  }
+
+  var state = ViewState { app }
+  ending = with Searches = Handoff {} {
+    tasks.cancel_when(() => {
+      ended = ui.run(edit state, options, (edit draft, edit provider) => {
+        run_pass(edit draft, edit provider, save)
+      })
+
+      if time_to_catch_up is some(time) { catch_up(edit state, time) }
+      ended
+    }, run_searches)
+  }
+
+  app = state.app
+  ending
+}
+
+// Runs each search until it's canceled, which also stops one that's under way.
+fn run_searches() {
+  while changed.wait_for_item(() => Searches.take_started()) is :ok((job, app)) {
     // As with a panic in the view, one here costs the player just that key.
-    found = tasks.isolated(() => cores.compute(() => searched(app))) catch _ { given_up(app) }
+    found = tasks.isolated(() => cores.compute(() => job.run(app))) catch _ { app }
     Searches.finish(found else return)
   }
 }
 
-fn searched(take app: App) -> App {
-  app.run_search()
-  app
-}
+fn run_pass(edit state: ViewState, edit provider: ui.ViewProvider, save: fn(App) -> Saving) {
+  with ui.View = edit provider {
+    ui.intercept_keys(event => state.search is not none and hold_back(event))
 
-fn given_up(take app: App) -> App {
-  app.search = none
-  app
-}
+    // A timer is an event of its own, so the App isn't replaced halfway through a key.
+    if state.search is not none and not Searches.is_busy() and ui.every("search", 1ms) {
+      advance(edit state)
+    }
 
-// Call this at the start of each pass of the view.
-pub fn attend(edit app: App) {
-  ui.intercept_keys(event => {
-    if app.search is not none { Searches.keep_key(TypedKey { event, size: ScreenIo.size() }) }
-    false
-  })
-
-  // A timer is an event of its own, so the App isn't replaced halfway through a key.
-  if app.search is not none and not Searches.is_busy() and ui.every("search", 1ms) {
-    advance(edit app)
+    // This comes before drawing, so the screen is never ahead of the file without saying so.
+    saving = save(state.app)
+    view.show(edit state.app, edit state.search, saving)
   }
 }
 
-// Once the view has ended, this finishes the search and the keys behind it, for at most `time`.
-pub fn catch_up(edit app: App, time: Duration) {
+// Keeps the key for after the search. Returns false if it also has to go through now, as q does,
+// and those such as Ctrl-C that aren't the game's. They're still kept, since any key withdraws a
+// question that an earlier r asks.
+fn hold_back(event: Event) -> Bool {
+  Searches.keep_key(TypedKey { event, size: ScreenIo.size() })
+  event is not :key(:char('q'), :plain) | :key(_, :ctrl)
+}
+
+fn catch_up(edit state: ViewState, time: Duration) {
   tasks.limit_waits(time, () => {
-    while app.search is not none and changed.wait_until(() => not Searches.is_busy()) {
-      advance(edit app)
+    while state.search is not none and changed.wait_until(() => not Searches.is_busy()) {
+      advance(edit state)
     }
   })
 }
 
 // Takes up what was found, and plays the keys that have waited, until one needs another search.
-fn advance(edit app: App) {
+fn advance(edit state: ViewState) {
   if Searches.take_finished() is some(found) {
     // These were typed for a county that hadn't been seen, and a held c would pile up.
-    if app.search is :another_county { Searches.drop_keys() }
-    app = found
+    if state.search?.job == :another_county { Searches.drop_keys() }
+    state = ViewState { app: found }
   }
 
-  while app.search is none and tasks.yield_now() and Searches.next_key() is some(key) {
-    press(edit app, key)
+  while state.search is none and tasks.yield_now() and Searches.next_key() is some(key) {
+    press(edit state, key)
   }
 
-  if app.search is not none { Searches.start(app) }
+  if state.search is some(asked) { Searches.start(asked.job, state.app) }
 }
 
 // Gives the key to a view that's off the screen.
-fn press(edit app: App, key: TypedKey) {
+fn press(edit state: ViewState, key: TypedKey) {
   var session = ui.Session.new(key.size)
   session.send_event(key.event)
-  _ = session.render((edit provider) => with ui.View = edit provider { view.show(edit app) })
+  _ = session.render((edit provider) => with ui.View = edit provider {
+    view.show(edit state.app, edit state.search)
+  })
 }

@@ -11,7 +11,7 @@ import tasks
 import terminal
 import extra/term_ui as ui
 import ./app { App }
-import ./background { Handoff, Searches }
+import ./background
 import ./challenge { Challenge, Unfit }
 import ./level { Level }
 import ./report { report }
@@ -64,32 +64,6 @@ fn with_save_file(use: fn(edit SaveFile)) -> Saving {
   saving
 }
 
-// Each pass saves what it's about to draw, so the screen is never ahead of the file without saying
-// so.
-fn save_and_show(edit app: App, edit provider: ui.ViewProvider) {
-  with ui.View = edit provider {
-    background.attend(edit app)
-    saving = with_save_file((edit file) => file.keep(app.progress()))
-    view.show(edit app, saving)
-  }
-}
-
-fn run_view(edit app: App, is_saving: Bool) -> ui.Ending {
-  ending = ui.run(
-    edit app,
-    ui.Options {
-      uses_mouse: false,
-      uses_alt: false,
-      redraw_on: background.changed,
-      frame_interval: 0ms,
-    },
-    (edit draft, edit provider) => save_and_show(edit draft, edit provider),
-  )
-
-  if is_saving { background.catch_up(edit app, time_to_catch_up) }
-  ending
-}
-
 // Takes over the terminal, runs the view until it ends, and then puts the terminal back.
 fn run_on_screen(edit app: App) -> ui.Ending {
   (ending, received) = terminal.full_screen(time_to_stop, screen => with ScreenIo = screen.io() {
@@ -97,9 +71,12 @@ fn run_on_screen(edit app: App) -> ui.Ending {
     saving = with_save_file((edit file) => file.keep(app.progress()))
     if saving is :failed(reason) { fail Unusable { reason } }
 
-    with Searches = Handoff() {
-      tasks.cancel_when(() => run_view(edit app, saving is :saved), background.work)
-    }
+    grace = if saving is :saved { time_to_catch_up } else { none }
+    background.run_view(
+      edit app,
+      grace,
+      shown => with_save_file((edit file) => file.keep(shown.progress())),
+    )
   })
 
   // If a signal stopped the program, it exits by that signal once main has returned.

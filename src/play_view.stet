@@ -1,4 +1,4 @@
-// The screen on which trades are made, and its keys.
+// The screen on which trades are made, and the keys that make them.
 import extra/term_ui as ui
 import extra/tui { Frame }
 import ./election { Race }
@@ -10,13 +10,7 @@ import ./plan { Trade, is_legal }
 
 const message_rows = 2
 
-// Returns true if the player has asked for a hint, which takes a search.
-pub fn show(
-  edit played: Game,
-  advice: Str,
-  way_back: Text? = none,
-  asks_to_restart: Bool = false,
-) -> Bool {
+pub fn show(edit played: Game, advice: Str, way_back: Text? = none, asks_to_restart: Bool = false) {
   ui.row(height: :fill, gap: 1, () => {
     ui.canvas((edit frame) => draw_map(edit frame, played))
     panel.show(played)
@@ -45,7 +39,6 @@ pub fn show(
   if ui.is_pressed(:char(' ')) or ui.is_pressed(:enter) { played.pick() }
   if ui.is_pressed(:escape) { played.put_down() }
   if ui.is_pressed(:char('u')) { played.undo() }
-  ui.is_pressed(:char('h'))
 }
 
 fn draw_map(edit frame: Frame, played: Game) {

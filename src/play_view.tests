@@ -3,9 +3,11 @@ import ./helpers/keys { keys_to_pick, keys_to_trade, place_of, with_arrows }
 import ./helpers/moves { legal_trade, make_trade }
 import ./helpers/sketches { three_row_puzzle }
 
+// In the game, h is src/view's key, and starts a search.
 fn render(edit session: ui.Session, edit played: Game) -> Text {
   frame = session.render((edit provider) => with ui.View = edit provider {
-    if show(edit played, "") { played.ask_for_hint() }
+    show(edit played, "")
+    if ui.is_pressed(:char('h')) { played.ask_for_hint() }
   })
 
   frame.text()

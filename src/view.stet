@@ -1,13 +1,14 @@
 // The frame around every screen, and the keys that work on all of them.
 import extra/term_ui as ui
 import extra/tui { Key, Run }
-import ./app { App, Search }
+import ./app { App }
 import ./help_view
 import ./lesson { Lesson }
 import ./level { Level }
 import ./palette
 import ./play_view
 import ./save_file { Saving }
+import ./search { Search }
 import ./solver
 import ./win_view
 
@@ -18,13 +19,11 @@ const min_rows = 22
 // It has to fit after the longest top line, since the largest map leaves no row free.
 const unsaved_warning = "Work isn't saved!"
 
-// A quicker search says nothing, so that the screen doesn't flicker.
-const slow_search = 750ms
-
 const help_closers: List<Key> = [:char(' '), :enter, :escape, :char('?')]
 
-// This runs again after every key, so change the state only inside a handler.
-pub fn show(edit state: App, saving: Saving = :off) {
+// This runs again after every key, so change the state only inside a handler. A key whose job
+// may be slow just sets `search`. The caller has to run that, and hold other keys back meanwhile.
+pub fn show(edit state: App, edit search: Search?, saving: Saving = :off) {
   // A search can take seconds, and no key is read until this returns, not even q.
   claim solver.solve never called
 
@@ -35,7 +34,7 @@ pub fn show(edit state: App, saving: Saving = :off) {
     } else if state.shows_help {
       show_help(edit state, saving)
     } else {
-      show_map(edit state, saving)
+      show_map(edit state, edit search, saving)
     }
   })
 
@@ -49,14 +48,9 @@ fn show_help(edit state: App, saving: Saving) {
   }
 }
 
-fn show_map(edit state: App, saving: Saving) {
+fn show_map(edit state: App, edit search: Search?, saving: Saving) {
+  // Every key answers the question about restarting, and then goes on to do its usual job.
   ui.intercept_keys(event => {
-    // A search holds back every key but q, and those such as Ctrl-C that aren't the game's.
-    if state.search is not none {
-      return event is not :key(:char('q'), :plain) | :key(_, :ctrl)
-    }
-
-    // Every key answers the question about restarting, and then goes on to do its usual job.
     state.answer_restart(is_yes: event is :key(:char('y'), :plain))
     false
   })
@@ -65,36 +59,18 @@ fn show_map(edit state: App, saving: Saving) {
   header(state, words, saving)
   if state.game.is_won() {
     win_view.show(state.game, edit state.shows_races, words.takeaway, way_back(state))
-  } else if play_view.show(edit state.game, words.advice, way_back(state), state.asks_to_restart) {
-    state.search = :hint
+  } else {
+    play_view.show(edit state.game, words.advice, way_back(state), state.asks_to_restart)
+    if ui.is_pressed(:char('h')) { search = Search(:hint) }
   }
 
-  show_search(edit state)
+  if edit search is some(under_way) { under_way.show_notice() }
 
   if ui.is_pressed(:char('r')) { state.request_restart() }
-  if ui.is_pressed(:char('n')) { state.search = :next_map }
-  if ui.is_pressed(:char('p')) { state.search = :previous_map }
-  if ui.is_pressed(:char('c')) { state.search = :another_county }
+  if ui.is_pressed(:char('n')) { search = Search(:next_map) }
+  if ui.is_pressed(:char('p')) { search = Search(:previous_map) }
+  if ui.is_pressed(:char('c')) { search = Search(:another_county) }
   if ui.is_pressed(:char('?')) { state.shows_help = true }
-}
-
-table search_notice(search: Search) -> Str {
-  :another_county or :next_map or :previous_map => "Looking for a county..."
-  :hint                                         => "Looking for a hint..."
-}
-
-// The notice covers the line of keys, which do nothing for now. The largest map leaves no row free.
-fn show_search(edit state: App) {
-  search = state.search else return
-  if ui.every("slow search", slow_search) { state.is_search_slow = true }
-  if not state.is_search_slow { return }
-
-  ui.overlay(:bottom_left, width: :fill, () => {
-    ui.styled_text([
-      Run { text: search_notice(search), style: palette.strong },
-      Run { text: "  q quit", style: palette.faint },
-    ])
-  })
 }
 
 fn header(state: App, words: Lesson, saving: Saving) {

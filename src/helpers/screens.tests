@@ -3,6 +3,7 @@ import extra/term_ui as ui
 import ../app { App }
 import ../plan { Trade }
 import ../save_file { Saving }
+import ../search { Search }
 import ../view
 import ./keys { Place, keys_to_pick, keys_to_trade, place_of, with_arrows }
 
@@ -11,16 +12,12 @@ pub const restart_question = "Restart this county?"
 // The smallest terminal that's allowed.
 pub fn smallest_session() -> ui.Session { ui.Session.new((80, 22)) }
 
-// With `ends_searches`, each search ends before the next key.
-pub fn render(
-  edit session: ui.Session,
-  edit state: App,
-  saving: Saving = :off,
-  ends_searches: Bool = true,
-) -> Text {
+// Here each search ends before the next key.
+pub fn render(edit session: ui.Session, edit state: App, saving: Saving = :off) -> Text {
   frame = session.render((edit provider) => with ui.View = edit provider {
-    view.show(edit state, saving)
-    if ends_searches { state.run_search() }
+    var search: Search? = none
+    view.show(edit state, edit search, saving)
+    if search is some(asked) { state = asked.job.run(state) }
   })
 
   frame.text()
