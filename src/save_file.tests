@@ -1,9 +1,18 @@
-import system { FakeDisk }
+import system { FakeDisk, FakeEnv }
 import ./helpers/disks { write_in_place }
 import ./helpers/moves { make_trade }
 import ./plan { Trade }
 
-with Fs, Disk, FileInfo, FileControl = FakeDisk.new()
+with Fs, Disk, FileInfo, FileControl = FakeDisk.new(), Env = FakeEnv.new()
+
+data Arguments { save: cli.File }
+Arguments is cli.Cli
+
+// Only a command line can name a file.
+fn save_name() -> cli.File {
+  Env.arguments = ["--save", "a"]
+  (cli.given<Arguments>() catch _ { panic("that's a fair name") }).save
+}
 
 // Map 1 of seed 42, won with a hint and then restarted, and with a trade that doesn't win.
 fn some_work() -> App {
@@ -21,17 +30,17 @@ const some_work_saved = `{"run_seed":42,"open":{"level":"first_trade","seed":42}
   + `"record":{"hints":1,"best":{"trades":[{"first":3,"second":13}],"hints":1}}}]]}`
 
 test "progress is saved, and read back" {
-  var (file, resumed) = open("a")
+  var (file, resumed) = open(save_name())
   expect resumed is none
   file.keep(some_work().progress())
   expect file.saving == :saved and io.read_text("a") == some_work_saved
 
   _ = take file
-  expect open("a").1?.progress() == some_work().progress()
+  expect open(save_name()).1?.progress() == some_work().progress()
 }
 
 fn refusal_of(contents: [u8]) -> Text {
-  _ = decode(contents) catch e { return e.reason }
+  _ = decode(save_name(), contents) catch e { return e.reason }
   "none"
 }
 
@@ -64,7 +73,7 @@ test "a save that has been tampered with is refused, with the reason" {
 }
 
 test "after a failure, a change tries again and so does finishing, but nothing else does" {
-  var (file, _) = open("a")
+  var (file, _) = open(save_name())
   var state = some_work()
   Fs.free_bytes = 0
   file.keep(state.progress())
@@ -81,11 +90,11 @@ test "after a failure, a change tries again and so does finishing, but nothing e
     file.finish(state.progress())
   }
 
-  expect file.saving == :saved and decode(io.read("a")).progress() == state.progress()
+  expect file.saving == :saved and decode(save_name(), io.read("a")).progress() == state.progress()
 }
 
 test "finishing needs no room on the disk if the work is still there" {
-  var (file, _) = open("a")
+  var (file, _) = open(save_name())
   file.keep(some_work().progress())
   Fs.free_bytes = 0
   file.finish(some_work().progress())
@@ -121,7 +130,7 @@ type Desk {
 }
 
 fn Desk.new() -> Desk {
-  var (file, _) = open("a")
+  var (file, _) = open(save_name())
   progress = some_work().progress()
   file.keep(progress)
   Desk { file, progress, written: [some_work_saved] }

@@ -52,3 +52,10 @@ test "a seed that's out of range is refused, and makes no file" with scenarios {
     expect read_file("e") is none
   })
 }
+
+test "a refusal names the file as it was typed" with scenarios {
+  scenarios.run(main.main, autostart: false, () => {
+    expect run_command("{each("--save", "--report")} 'my work/./a'").stderr
+      == "districts: can't use my work/./a: no such file or folder\n"
+  })
+}
