@@ -21,9 +21,12 @@ const lock_offset = 1 << 61
 pub type LockedFile {
   name: Path,  // It may be a link, and lead somewhere else each time.
   file: io.File,
-  pub readonly contents: List<u8>,
-  last_tried: List<u8> = [],  // A replacement that failed may still have taken the name.
+  pub readonly contents: List<u8>,  // What it was opened with, or is last known to have written.
+  attempted: List<u8> = [],  // The last replacement, which may have taken the name and then failed.
 }
+
+// What's in a file, compared with what a LockedFile remembers.
+type Found = empty | contents | attempted | unknown
 
 // Creates an empty file if there's none.
 pub fn LockedFile.open(name: Path) -> LockedFile {
@@ -39,16 +42,9 @@ pub fn LockedFile.is_intact(self) -> Bool {
 // Fails, and changes nothing, if that would lose what someone else has written.
 pub fn LockedFile.replace(edit self, contents: [u8]) {
   path = file_details.resolve_link(@name)  // It's the link's target that has to be replaced.
-  if is_at(@file, path) {
-    @contents = @check_contents(@file)
-  } else {
-    // The file has been moved, deleted or replaced. Another's is left unlocked, for them to use.
-    file = open_alone(path)
-    @contents = @check_contents(file)
-    @file = file
-  }
+  @take_over(path)
 
-  @last_tried = contents
+  @attempted = contents
   @file = file_details.with_parent(path, (folder, name) => {
     file_changes.with_uncommitted_file_in(folder, name, SaveOptions { mode: 0o666 }, pending => {
       if Disk.lock(pending.file, lock_offset, 1, :shared) is :failed(reason) { fail reason }
@@ -64,17 +60,28 @@ pub fn LockedFile.replace(edit self, contents: [u8]) {
   @contents = contents
 }
 
-// Fails unless the file is empty or has just what was last written, which it returns. A lock only
-// keeps other games out, so even the file that's held may have been written to, as cp does.
-fn LockedFile.check_contents(self, file: io.File) -> List<u8> {
-  max_bytes = max(@contents.size, @last_tried.size)
-  found = file.read_all(max_bytes) catch io.Error { reason: :too_large, .. } {
-    fail Conflict.replaced
+// Holds whatever file is at the path now, since this one may have been moved, deleted or replaced.
+// If someone else has written it, this fails, and takes no new lock that would keep them out.
+fn LockedFile.take_over(edit self, path: Path) {
+  other = if is_at(@file, path) { none } else { open_alone(path) }
+  found = if other is some(file) { @recognize(file) } else { @recognize(@file) }
+  match found {
+    :unknown => fail Conflict.replaced
+    :attempted => @contents = @attempted
+    :contents => {}
+    :empty => {}  // `contents` stays, so that a copy of it is still known if this save fails.
   }
 
-  if found.is_empty() { return @contents }
-  if found != @contents and found != @last_tried { fail Conflict.replaced }
-  found
+  if take other is some(file) { @file = file }
+}
+
+// A lock only keeps other games out, so even the file that's held may have been written to, as cp
+// does.
+fn LockedFile.recognize(self, file: io.File) -> Found {
+  max_bytes = max(@contents.size, @attempted.size)
+  bytes = file.read_all(max_bytes) catch io.Error { reason: :too_large, .. } { return :unknown }
+  if bytes.is_empty() { return :empty }
+  if bytes == @contents { :contents } else if bytes == @attempted { :attempted } else { :unknown }
 }
 
 fn open_alone(path: Path) -> io.File {

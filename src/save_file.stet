@@ -16,7 +16,8 @@ pub data Unusable { name: cli.File, reason: Text }
 pub type SaveFile {
   name: cli.File,
   file: LockedFile,
-  last_tried: Progress? = none,
+  // The last progress that it was given. `saving` says what came of that.
+  latest: Progress? = none,
   pub readonly saving: Saving = :off,
 }
 
@@ -40,12 +41,12 @@ pub fn SaveFile.start(edit self, progress: Progress) {
 
 // Saves the progress if it has changed. So after a failure, it's the next change that tries again.
 pub fn SaveFile.keep(edit self, progress: Progress) {
-  if progress != @last_tried { @save(progress) }
+  if progress != @latest { @save(progress) }
 }
 
 // Saves the progress unless it's been saved already, and is still there.
 pub fn SaveFile.finish(edit self, progress: Progress) {
-  if progress != @last_tried or @saving is not :saved or not @file.is_intact() { @save(progress) }
+  if progress != @latest or @saving is not :saved or not @file.is_intact() { @save(progress) }
 }
 
 fn SaveFile.save(edit self, progress: Progress) {
@@ -56,7 +57,7 @@ fn SaveFile.save(edit self, progress: Progress) {
     :failed(e.reason)
   }
 
-  @last_tried = progress
+  @latest = progress
 }
 
 // There's no newline at the end, so that any file that's been cut short is refused.
