@@ -3,7 +3,7 @@ import random
 import ./challenge { Challenge, Effort }
 import ./election { races_of }
 import ./game { Flaw, Game }
-import ./generator
+import ./generator { usual_puzzle }
 import ./level { Level }
 import ./progress { County, Progress, Work, no_work }
 import ./puzzle { Puzzle }
@@ -90,9 +90,9 @@ const name_ends = ["brook", "bury", "dale", "field", "ford", "haven", "mont", "r
 pub fn App.new(level: Level, seed: u32) -> App {
   claim result.level == level and result.seed == seed and result.run_seed == seed
   claim result.challenge is none and result.has_right_puzzles()
-  claim result.game.puzzle == generator.generate(level, Int(seed))
+  claim result.game.puzzle == usual_puzzle(County { level, seed })
 
-  App { run_seed: seed, level, seed, game: Game(generator.generate(level, Int(seed))) }
+  App { run_seed: seed, level, seed, game: Game(usual_puzzle(County { level, seed })) }
 }
 
 // Starts a run at the challenge's map, unless no way is found to win this seed's county.
@@ -123,7 +123,7 @@ pub fn App.resume(saved: Progress) -> App {
     invariant every other, kept in set_aside {
       kept.work() == saved.work_in(other)
         and kept.held is none
-        and kept.puzzle == generator.generate(other.level, Int(other.seed))
+        and kept.puzzle == usual_puzzle(other)
     }
 
     if county != saved.open { set_aside[county] = Frozen.of(resume_game(county, work)) }
@@ -136,14 +136,10 @@ pub fn App.resume(saved: Progress) -> App {
 
 fn resume_game(county: County, work: Work) -> Game {
   claim if succeeds {
-    result.puzzle == generator.generate(county.level, Int(county.seed))
-      and result.work() == work
-      and result.held is none
+    result.puzzle == usual_puzzle(county) and result.work() == work and result.held is none
   }
 
-  Game.resume(generator.generate(county.level, Int(county.seed)), work) catch flaw {
-    fail FlawedCounty { county, flaw }
-  }
+  Game.resume(usual_puzzle(county), work) catch flaw { fail FlawedCounty { county, flaw } }
 }
 
 pub fn App.progress(self) -> Progress {
@@ -164,7 +160,10 @@ pub fn App.open_map(edit self, level: Level) {
   claim @level == level and @seed == @run_seed
   claim keeps_every_county(old self, self) and @game.held is none
 
-  @open(level, @run_seed)
+  // A run begins in its challenge's county, so one that's new here has its usual puzzle.
+  county = County { level, seed: @run_seed }
+  if not @has_game_in(county) { @set_aside[county] = Frozen.of(Game(usual_puzzle(county))) }
+  @open(county)
 }
 
 // After the last map comes the first again.
@@ -172,7 +171,7 @@ pub fn App.next_map(edit self) {
   claim @level.number() == (old @level).number() % Level.all.size + 1 and @seed == @run_seed
   claim keeps_every_county(old self, self) and @game.held is none
 
-  @open(Level.numbered(@level.number() + 1) else Level.all[0], @run_seed)
+  @open_map(Level.numbered(@level.number() + 1) else Level.all[0])
 }
 
 // Nothing comes before the first map, so from there this only goes back to the run's seed.
@@ -187,7 +186,7 @@ pub fn App.previous_map(edit self) {
   claim keeps_every_county(old self, self)
 
   previous = Level.numbered(@level.number() - 1) else @level
-  if previous != @level or @seed != @run_seed { @open(previous, @run_seed) }
+  if previous != @level or @seed != @run_seed { @open_map(previous) }
 }
 
 // A small map has few counties, so the next seed may put the voters just where they are now. And
@@ -200,7 +199,13 @@ pub fn App.another_county(edit self) {
   var seed = @seed
   while @game.puzzle.voters == voters {
     seed = seed +% 1
-    @open(@level, seed)
+    county = County { level: @level, seed }
+    if not @has_game_in(county) {
+      puzzle = @puzzle_with_seed(seed) else continue
+      @set_aside[county] = Frozen.of(Game(puzzle))
+    }
+
+    @open(county)
   }
 }
 
@@ -228,53 +233,49 @@ pub fn App.answer_restart(edit self, is_yes: Bool) {
 
 fn App.county(self) -> County { County { level: @level, seed: @seed } }
 
-// Sets the open game aside, and takes up this county's where it was left. It stays where it is if
-// the county is a new one of the challenge's, and no way to win it is found.
-fn App.open(edit self, level: Level, seed: u32) {
-  claim (@level == level and @seed == seed and @game.held is none)
-    or (@challenge?.level == level and seed != @run_seed and identical(self, old self))
-  claim keeps_every_county(old self, self)
+// Returns the run's challenge, if it's the open map's.
+pub fn App.challenge_here(self) -> Challenge? {
+  if @challenge?.level == @level { @challenge } else { none }
+}
 
-  county = County { level, seed }
-  if county != @county() and not @set_aside.has(county) {
-    puzzle = new_puzzle(county, @challenge) else return
-    @set_aside[county] = Frozen.of(Game(puzzle))
-  }
+fn App.has_game_in(self, county: County) -> Bool { county == @county() or @set_aside.has(county) }
+
+// Sets the open game aside, and takes up this county's where it was left.
+fn App.open(edit self, county: County) {
+  proved require @has_game_in(county)
+  claim @county() == county and @game.held is none
+  claim keeps_every_county(old self, self)
 
   @game.put_down()
   @set_aside[@county()] = Frozen.of(@game)
 
-  (@level, @seed, @shows_races) = (level, seed, false)
+  (@level, @seed, @shows_races) = (county.level, county.seed, false)
   kept = @set_aside.swap_remove(county) else panic("every county that's been seen is set aside")
   @game = kept.value
 }
 
-// The player waits for this, so the search is a quick one.
-fn new_puzzle(county: County, challenge: Challenge?) -> Puzzle? {
+// Returns the open map's puzzle for another seed, or none if it's the challenge's and no way to win
+// it is found. The player waits for this, so the search is a quick one.
+fn App.puzzle_with_seed(self, seed: u32) -> Puzzle? {
   claim if result is some(made) {
-    is_right_puzzle(made, county, challenge)
+    is_right_puzzle(made, County { level: @level, seed }, @challenge)
   } else {
-    challenge?.level == county.level
+    @challenge?.level == @level
   }
 
-  if challenge is some(chosen) and chosen.level == county.level {
-    return chosen.puzzle(county.seed, :quick)
-  }
-
-  generator.generate(county.level, Int(county.seed))
+  if @challenge_here() is some(chosen) { return chosen.puzzle(seed, :quick) }
+  usual_puzzle(County { level: @level, seed })
 }
 
 // The game in any county, whether it's open, set aside or not yet seen.
 pub fn App.game_in(self, county: County) -> Game {
   require @challenge is none
   claim result.work() == @work_in(county)
-  claim if @has_right_puzzles() {
-    result.puzzle == generator.generate(county.level, Int(county.seed))
-  }
+  claim if @has_right_puzzles() { result.puzzle == usual_puzzle(county) }
 
   if county == @county() { return @game }
   if @set_aside.get(county) is some(kept) { return kept.value }
-  Game(generator.generate(county.level, Int(county.seed)))
+  Game(usual_puzzle(county))
 }
 
 pub fn App.county_name(self) -> Text { name_of(@county()) }

@@ -3,6 +3,7 @@ import ./election { voters_per_cell }
 import ./generator
 import ./goal { Goal }
 import ./level { Level }
+import ./progress { County }
 import ./puzzle { Puzzle }
 import ./solver
 
@@ -50,7 +51,7 @@ pub spec fn Challenge.is_set_by(self, puzzle: Puzzle, seed: u32) -> Bool {
 pub fn Challenge.puzzle(self, seed: u32, effort: Effort) -> Puzzle? {
   claim if result is some(made) { @is_set_by(made, seed) }
 
-  usual = generator.generate(@level, Int(seed))
+  usual = generator.usual_puzzle(County { level: @level, seed })
   goal = Goal.gold_seats(@seats)
   var solution = solver.solve(usual.start, usual.voters, goal, max_par)
   if solution is none and effort is :thorough {

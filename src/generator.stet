@@ -4,11 +4,19 @@ import ./election { GoldVotes, voters_per_cell }
 import ./grid { Grid }
 import ./level { Level }
 import ./plan { Plan }
+import ./progress { County }
 import ./puzzle { Puzzle }
 import ./solver
 
 // How many trades may be spent on giving Gold the seats that it starts with.
 const max_setup_trades = 8
+
+// The puzzle that a county has, unless a challenge changes its goal.
+pub fn usual_puzzle(county: County) -> Puzzle {
+  claim result == generate(county.level, Int(county.seed))
+
+  generate(county.level, Int(county.seed))
+}
 
 // The same level and seed always give the same puzzle. Nothing limits the number of tries, so after
 // changing a level, test that suitable counties are still common. Use only those methods of Rng

@@ -7,9 +7,9 @@ import ./level { Level }
 
 pub data Lesson { title: Text, goal: Text, advice: Text, takeaway: Text }
 
-// A challenge's map says none of its usual words, since they're about another goal.
+// If this map has a `challenge`, it says none of its usual words, since they're about another goal.
 pub fn Lesson.new(level: Level, played: Game, challenge: Challenge?) -> Lesson {
-  if challenge is some(chosen) and chosen.level == level {
+  if challenge is some(chosen) {
     return Lesson {
       title: "Challenge",
       goal: "Make the seats Gold {chosen.seats}, Purple {level.districts - chosen.seats}.",

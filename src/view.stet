@@ -55,7 +55,7 @@ fn show_map(edit state: App, edit search: Search?, saving: Saving) {
     false
   })
 
-  words = Lesson(state.level, state.game, state.challenge)
+  words = Lesson(state.level, state.game, state.challenge_here())
   header(state, words, saving)
   if state.game.is_won() {
     win_view.show(state.game, edit state.shows_races, words.takeaway, way_back(state))
