@@ -1,5 +1,5 @@
 // A teacher's own goal for one map: Gold wins just so many seats, and Purple wins all the others.
-import ./election { voters_per_cell }
+import ./election { largest_minority, smallest_majority, voters_per_cell }
 import ./generator
 import ./goal { Goal }
 import ./level { Level }
@@ -29,9 +29,8 @@ pub fn Challenge.new(level: Level, seats: Int) -> Challenge {
   gold = level.gold / level.voting.group_size
   district =
     level.width * level.height * voters_per_cell / level.voting.group_size / level.districts
-  (least_to_win, most_to_lose) = (district / 2 + 1, (district - 1) / 2)
-  if gold < seats * least_to_win { fail Unfit.too_few_votes }
-  if gold > seats * district + (level.districts - seats) * most_to_lose {
+  if gold < seats * smallest_majority(district) { fail Unfit.too_few_votes }
+  if gold > seats * district + (level.districts - seats) * largest_minority(district) {
     fail Unfit.too_many_votes
   }
 

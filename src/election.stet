@@ -27,6 +27,12 @@ pub fn Race.winner(self) -> Party? {
   if @gold > @purple { :gold } else if @purple > @gold { :purple } else { none }
 }
 
+// The fewest of `total` votes that win.
+pub fn smallest_majority(total: Int) -> Int { total / 2 + 1 }
+
+// The most of `total` votes that lose. With one more, a party wins or ties.
+pub fn largest_minority(total: Int) -> Int { total - smallest_majority(total) }
+
 spec fn gold_in(district: Int, owners: [Size], voters: [GoldVotes], end: Size) -> Int {
   claim 0 <= result <= voters_per_cell * end
 

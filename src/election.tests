@@ -20,3 +20,8 @@ test "a tied district goes to neither party" {
   expect races[0].winner() is none
   expect count_seats(races) == Seats { gold: 1, purple: 0, tied: 1 }
 }
+
+test "only a tie lies between the largest minority and the smallest majority" {
+  expect (largest_minority(15), smallest_majority(15)) == (7, 8)
+  expect (largest_minority(18), smallest_majority(18)) == (8, 10)
+}

@@ -3,6 +3,7 @@ import extra/term_ui as ui
 import ./election { voters_per_cell }
 import ./palette
 import ./save_file { Saving }
+import ./wording
 
 const story = [
   "Gold has fewer voters than Purple, but you draw the lines.",
@@ -37,7 +38,7 @@ pub fn show(saving: Saving) {
       match saving {
         :off => ui.label("Nothing is saved unless you start with --save FILE.")
         :saved => ui.label("Each change is saved to your file as you make it.")
-        :failed(reason) => ui.label("Work isn't saved: {reason}", style: palette.warning)
+        :failed(reason) => ui.label("{wording.not_saved}: {reason}", style: palette.warning)
       }
     })
   })

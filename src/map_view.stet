@@ -4,6 +4,7 @@ import ./election { GoldVotes, Race, count_races, voters_per_cell }
 import ./grid { Grid }
 import ./palette
 import ./plan { Plan }
+import ./wording { district_name, dots }
 
 // How many columns and rows of the screen a cell takes, counting the gap on its left and above it.
 pub data Scale { across: Int, down: Int }
@@ -34,10 +35,6 @@ pub fn fit(shape: Grid, columns: Int, rows: Int) -> Scale {
 pub fn Scale.columns(self, shape: Grid) -> Int { shape.width * @across + 1 }
 
 pub fn Scale.rows(self, shape: Grid) -> Int { shape.height * @down + 1 }
-
-pub fn district_name(district: Size) -> Text { "{Char(u8('A' + district))}" }
-
-pub fn dots(gold: GoldVotes) -> Text { "●".repeat(gold) + "○".repeat(voters_per_cell - gold) }
 
 pub fn draw(districts: Plan, voters: [GoldVotes], scale: Scale) -> Frame {
   shape = districts.grid

@@ -4,8 +4,8 @@ import extra/tui { Run }
 import ./election { Race, Seats, count_seats, county_vote }
 import ./game { Game }
 import ./goal { is_close }
-import ./map_view { district_name }
 import ./palette
+import ./wording { district_name, winner_name }
 
 pub const width = 30
 
@@ -55,8 +55,6 @@ fn gold_bar_width(race: Race) -> Int {
   rounded = rounded_share(race, bar_width)
   if 2 * rounded == bar_width { rounded + (race.gold - race.purple).sign() } else { rounded }
 }
-
-pub fn winner_name(race: Race) -> Str { race.winner()?.title else "tied" }
 
 pub fn vote_runs(vote: Race) -> List<Run> {
   percent = rounded_share(vote, 100)

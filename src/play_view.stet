@@ -3,10 +3,11 @@ import extra/term_ui as ui
 import extra/tui { Frame }
 import ./election { Race }
 import ./game { Game }
-import ./map_view { Mark, district_name }
+import ./map_view { Mark }
 import ./palette
 import ./panel
 import ./plan { Trade, is_legal }
+import ./wording { race_text }
 
 const message_rows = 2
 
@@ -147,8 +148,7 @@ fn results(played: Game) -> Text {
 fn describe(played: Game, races: [Race], first: Size, second: Size) -> Text {
   parts = [first, second].map(cell => {
     district = played.current.owners[cell]
-    race = races[district]
-    "{district_name(district)} {race.gold}–{race.purple} {panel.winner_name(race)}"
+    race_text(district, races[district])
   })
 
   "{parts.join(", ")}."

@@ -2,6 +2,7 @@ import ./generator
 import ./helpers/keys { keys_to_pick, keys_to_trade, place_of, with_arrows }
 import ./helpers/moves { legal_trade, make_trade }
 import ./helpers/sketches { three_row_puzzle }
+import ./wording { district_name }
 
 // In the game, h is src/view's key, and starts a search.
 fn render(edit session: ui.Session, edit played: Game) -> Text {

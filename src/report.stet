@@ -4,11 +4,10 @@ import ./election { GoldVotes, Race, count_races, count_seats, county_vote }
 import ./game { Game }
 import ./lesson
 import ./level { Level }
-import ./map_view { district_name, dots }
-import ./panel
 import ./plan { Plan }
 import ./progress { County, no_work }
 import ./waste { count_waste, efficiency_gap }
+import ./wording { district_name, dots, race_text }
 
 // Any more might not fit in 80 columns.
 const races_per_line = 4
@@ -79,11 +78,7 @@ fn map_part(name: Str, districts: Plan, voters: [GoldVotes]) -> Text {
 }
 
 fn figures(races: [Race]) -> List<Text> {
-  results = List.filled_by(races.size, district => {
-    race = races[district]
-    "{district_name(district)} {race.gold}–{race.purple} {panel.winner_name(race)}"
-  })
-
+  results = List.filled_by(races.size, district => race_text(district, races[district]))
   var lines = List<Text>()
   for some_results in results.chunks(races_per_line) {
     lines.push("{if lines.is_empty() { "Races:" } else { "      " }} {some_results.join(", ")}")

@@ -1,7 +1,7 @@
 // Searches for trades that reach a goal. It's a beam search, so it may miss a way that exists, and
 // the way that it finds may not be the shortest.
 import random
-import ./election { GoldVotes, Race, count_races, county_vote }
+import ./election { GoldVotes, Race, count_races, county_vote, largest_minority, smallest_majority }
 import ./goal { Goal, close_percent }
 import ./plan { Plan, Trade }
 import ./puzzle { is_way_to_win }
@@ -134,15 +134,16 @@ fn votes_to_move(goal: Goal, gold: [Int], county: Race) -> Int {
 }
 
 fn gap_to_seats(gold: [Int], district_votes: Int, seats: Int) -> Int {
-  shortfall(gold[..seats], district_votes / 2 + 1) + excess(gold[seats..], (district_votes - 1) / 2)
+  shortfall(gold[..seats], smallest_majority(district_votes))
+    + excess(gold[seats..], largest_minority(district_votes))
 }
 
 // Gold may win fewer than half of the seats, if it ties enough of the others.
 fn gap_to_most_seats(gold: [Int], district_votes: Int) -> Int {
   var best = Int.max_value()
-  for wins in 1..=gold.size / 2 + 1 {
+  for wins in 1..=smallest_majority(gold.size) {
     not_lost = max(wins, gold.size - (wins - 1))
-    to_win = shortfall(gold[..wins], district_votes / 2 + 1)
+    to_win = shortfall(gold[..wins], smallest_majority(district_votes))
     to_tie = shortfall(gold[wins..not_lost], district_votes.ceil_div(2))
     best = min(best, to_win + to_tie)
   }

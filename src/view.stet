@@ -11,13 +11,14 @@ import ./save_file { Saving }
 import ./search { Search }
 import ./solver
 import ./win_view
+import ./wording
 
 // The least that holds the largest map beside the panel.
 const min_columns = 80
 const min_rows = 22
 
 // It has to fit after the longest top line, since the largest map leaves no row free.
-const unsaved_warning = "Work isn't saved!"
+const unsaved_warning = "{wording.not_saved}!"
 
 const help_closers: List<Key> = [:char(' '), :enter, :escape, :char('?')]
 

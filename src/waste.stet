@@ -1,5 +1,5 @@
 // Wasted votes, and the efficiency gap that follows from them.
-import ./election { Party, Race }
+import ./election { Party, Race, smallest_majority }
 
 pub data Waste { gold: Int, purple: Int }
 
@@ -15,8 +15,7 @@ fn wasted(ours: Size, theirs: Size) -> Int {
     2 * (ours - result) > ours + theirs and 2 * (ours - result - 1) <= ours + theirs
   }
 
-  smallest_majority = (ours + theirs) / 2 + 1
-  if ours > theirs { ours - smallest_majority } else { ours }
+  if ours > theirs { ours - smallest_majority(ours + theirs) } else { ours }
 }
 
 pub fn count_waste(races: [Race]) -> Waste {

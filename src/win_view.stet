@@ -3,10 +3,11 @@ import extra/term_ui as ui
 import extra/tui { Frame, Run }
 import ./election { GoldVotes, Race, count_races, count_seats, county_vote }
 import ./game { Game }
-import ./map_view { district_name }
+import ./map_view
 import ./palette
 import ./panel
 import ./plan { Plan }
+import ./wording { district_name }
 
 // What each half of the screen has below its caption.
 type Layout = races_under | races_beside | map_only | races_only
