@@ -7,7 +7,7 @@ import ./plan { Plan, Trade, is_legal, swapped }
 import ./progress { Work }
 import ./puzzle { Puzzle, is_way_to_win }
 import ./record { Record, Win, blank_record, is_better, keeps_record }
-import ./replay { replay_in_parts, replayed, trade_undoes_itself }
+import ./replay { after_trades, replay_in_parts, replayed, trade_undoes_itself }
 import ./solver
 
 // What came of the player's last action.
@@ -96,18 +96,21 @@ pub fn Game.resume(puzzle: Puzzle, work: Work) -> Game {
   if played.is_won() { record.add_win(work.trades) }
   if record != work.record { fail Flaw.false_win }
 
-  Game { ..played, record, cursor: 0, held: none, outcome: :nothing }
+  Game { ..played, record, outcome: :nothing }
 }
 
-// Returns none if a player couldn't have made one of the trades.
+// Returns none if a player couldn't have made one of the trades. `after_trades` won't do here,
+// since no trade may follow a win, and each has to update the route that hints follow.
 fn after_playing(puzzle: Puzzle, trades: [Trade]) -> Game? {
-  claim if result is some(played) { played.puzzle == puzzle and played.history == trades }
+  claim if result is some(played) {
+    played.puzzle == puzzle and played.history == trades and played.held is none
+  }
 
   var played = Game(puzzle)
   for trade in trades {
-    if played.is_won() or played.current.after(trade) is none { return none }
-    played = Game { ..played, held: trade.first, cursor: trade.second, outcome: :nothing }
-    played.pick()
+    is_on_map = max(trade.first, trade.second) < played.current.owners.size
+    if played.is_won() or not is_on_map { return none }
+    played.make_trade(trade) catch _ { return none }
   }
 
   played
@@ -126,16 +129,7 @@ pub fn Game.best_map(self) -> Plan? {
   }
 
   best = try @record.best
-  var last = @puzzle.start
-  for at, trade in best.trades {
-    invariant replayed(@puzzle.start.grid, @puzzle.start.owners, best.trades[..at]) == last.owners
-    invariant last.grid == @puzzle.start.grid
-      and last.district_count == @puzzle.start.district_count
-
-    last = last.after(trade) else panic("a win's trades are legal")
-  }
-
-  last
+  after_trades(@puzzle.start, best.trades) else panic("a win's trades are legal")
 }
 
 pub fn Game.races(self) -> List<Race> {
@@ -220,19 +214,21 @@ pub fn Game.pick(edit self) {
     return
   }
 
-  trade = Trade { first, second: @cursor }
-  proof if not @route.is_empty() {
-    replay_in_parts(@current.grid, @current.owners, @route[..1], @route[1..])
-  }
-
-  @current.trade(trade) catch refusal {
+  @make_trade(Trade { first, second: @cursor }) catch refusal {
     match refusal {
       :same_district => @held = if first == @cursor { none } else { @cursor }
       :splits(stranded) => @outcome = :refused(stranded)
     }
-
-    return
   }
+}
+
+// Trades two cells of the map and records that, or fails with the refusal and changes nothing.
+fn Game.make_trade(edit self, trade: Trade) {
+  proof if not @route.is_empty() {
+    replay_in_parts(@current.grid, @current.owners, @route[..1], @route[1..])
+  }
+
+  @current.trade(trade)
 
   proof route_ends_as_before(@current.grid, old @current.owners, @route, trade)
   @history.push(trade)

@@ -6,6 +6,7 @@ import ./level { Level }
 import ./plan { Plan }
 import ./progress { County }
 import ./puzzle { Puzzle }
+import ./replay { after_trades }
 import ./solver
 
 // How many trades may be spent on giving Gold the seats that it starts with.
@@ -34,11 +35,9 @@ fn try_county(level: Level, edit rng: Rng) -> Puzzle? {
   grid = Grid(level.width, level.height)
   voters = settle_voters(level, grid, edit rng)
 
-  var start = tidy_plan(grid, level.districts, edit rng)
-  setup = try solver.solve(start, voters, :gold_seats(level.held), max_setup_trades)
-  for trade in setup {
-    start = start.after(trade) else panic("the solver's trades are legal")
-  }
+  tidy = tidy_plan(grid, level.districts, edit rng)
+  setup = try solver.solve(tidy, voters, :gold_seats(level.held), max_setup_trades)
+  start = after_trades(tidy, setup) else panic("the solver's trades are legal")
 
   solution = try solver.solve(start, voters, level.goal, level.par)
   if solution.size < level.par { return none }

@@ -3,7 +3,7 @@
 import ./election { GoldVotes, count_races, races_of }
 import ./goal { Goal, meets }
 import ./plan { Plan, Trade }
-import ./replay { replay_in_parts, replayed }
+import ./replay { after_trades, replayed }
 
 pub type Puzzle {
   pub readonly start: Plan,
@@ -26,16 +26,8 @@ pub spec fn is_way_to_win(start: Plan, voters: [GoldVotes], goal: Goal, trades: 
 pub fn wins(start: Plan, voters: [GoldVotes], goal: Goal, trades: [Trade]) -> Bool {
   claim result == (voters.size == start.owners.size and is_way_to_win(start, voters, goal, trades))
 
-  var current = start
-  for at, trade in trades {
-    invariant replayed(start.grid, start.owners, trades[..at]) == current.owners
-    invariant current.grid == start.grid and current.district_count == start.district_count
-
-    proof replay_in_parts(start.grid, start.owners, trades[..at + 1], trades[at + 1..])
-    current = current.after(trade) else return false
-  }
-
-  voters.size == current.owners.size and goal.is_met(count_races(current, voters))
+  end = after_trades(start, trades) else return false
+  voters.size == end.owners.size and goal.is_met(count_races(end, voters))
 }
 
 pub fn Puzzle.of(start: Plan, voters: [GoldVotes], goal: Goal, solution: [Trade]) -> Puzzle? {

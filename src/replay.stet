@@ -1,6 +1,6 @@
-// What it means for a list of trades to be played, and the facts that proofs need about that.
+// Playing a list of trades: what that means, the code that does it, and the facts that proofs need.
 import ./grid { Grid, all_connected }
-import ./plan { Trade, is_legal, swapped }
+import ./plan { Plan, Trade, is_legal, swapped }
 
 // The owners after each trade is made in its turn, or none if one of them isn't legal by then.
 pub spec fn replayed(grid: Grid, owners: [Size], trades: [Trade]) -> [Size]? {
@@ -9,6 +9,27 @@ pub spec fn replayed(grid: Grid, owners: [Size], trades: [Trade]) -> [Size]? {
   last = trades.last() else return owners
   before = try replayed(grid, owners, trades[..trades.size - 1])
   if is_legal(grid, before, last) { swapped(before, last) } else { none }
+}
+
+// Returns the plan that the trades lead to, or none if one of them isn't legal in its turn.
+pub fn after_trades(start: Plan, trades: [Trade]) -> Plan? {
+  claim (result is none) == (replayed(start.grid, start.owners, trades) is none)
+  claim if result is some(end) {
+    replayed(start.grid, start.owners, trades) == end.owners
+      and end.grid == start.grid
+      and end.district_count == start.district_count
+  }
+
+  var current = start
+  for at, trade in trades {
+    invariant replayed(start.grid, start.owners, trades[..at]) == current.owners
+    invariant current.grid == start.grid and current.district_count == start.district_count
+
+    proof replay_in_parts(start.grid, start.owners, trades[..at + 1], trades[at + 1..])
+    current = try current.after(trade)
+  }
+
+  current
 }
 
 // Making a legal trade again is legal, and undoes it.
