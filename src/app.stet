@@ -41,12 +41,17 @@ spec fn App.work_in(self, county: County) -> Work {
   if @set_aside.get(county) is some(kept) { kept.work() } else { no_work }
 }
 
+// Claims use this and not `usual_puzzle`, so that they'd catch a slip there.
+spec fn is_usual_puzzle(puzzle: Puzzle, county: County) -> Bool {
+  puzzle == generator.generate(county.level, Int(county.seed))
+}
+
 // Whether the puzzle is the county's usual one, but for a challenge's goal on that one map.
 spec fn is_right_puzzle(puzzle: Puzzle, county: County, challenge: Challenge?) -> Bool {
   if challenge is some(chosen) and chosen.level == county.level {
     chosen.is_set_by(puzzle, county.seed)
   } else {
-    puzzle == generator.generate(county.level, Int(county.seed))
+    is_usual_puzzle(puzzle, county)
   }
 }
 
@@ -90,7 +95,7 @@ const name_ends = ["brook", "bury", "dale", "field", "ford", "haven", "mont", "r
 pub fn App.new(level: Level, seed: u32) -> App {
   claim result.level == level and result.seed == seed and result.run_seed == seed
   claim result.challenge is none and result.has_right_puzzles()
-  claim result.game.puzzle == usual_puzzle(County { level, seed })
+  claim is_usual_puzzle(result.game.puzzle, County { level, seed })
 
   App { run_seed: seed, level, seed, game: Game(usual_puzzle(County { level, seed })) }
 }
@@ -123,7 +128,7 @@ pub fn App.resume(saved: Progress) -> App {
     invariant every other, kept in set_aside {
       kept.work() == saved.work_in(other)
         and kept.held is none
-        and kept.puzzle == usual_puzzle(other)
+        and is_usual_puzzle(kept.puzzle, other)
     }
 
     if county != saved.open { set_aside[county] = Frozen.of(resume_game(county, work)) }
@@ -136,7 +141,7 @@ pub fn App.resume(saved: Progress) -> App {
 
 fn resume_game(county: County, work: Work) -> Game {
   claim if succeeds {
-    result.puzzle == usual_puzzle(county) and result.work() == work and result.held is none
+    is_usual_puzzle(result.puzzle, county) and result.work() == work and result.held is none
   }
 
   Game.resume(usual_puzzle(county), work) catch flaw { fail FlawedCounty { county, flaw } }
@@ -198,6 +203,8 @@ pub fn App.another_county(edit self) {
   voters = @game.puzzle.voters
   var seed = @seed
   while @game.puzzle.voters == voters {
+    invariant @level == old @level and keeps_every_county(old self, self)
+
     seed = seed +% 1
     county = County { level: @level, seed }
     if not @has_game_in(county) {
@@ -271,7 +278,7 @@ fn App.puzzle_with_seed(self, seed: u32) -> Puzzle? {
 pub fn App.game_in(self, county: County) -> Game {
   require @challenge is none
   claim result.work() == @work_in(county)
-  claim if @has_right_puzzles() { result.puzzle == usual_puzzle(county) }
+  claim if @has_right_puzzles() { is_usual_puzzle(result.puzzle, county) }
 
   if county == @county() { return @game }
   if @set_aside.get(county) is some(kept) { return kept.value }

@@ -13,11 +13,7 @@ import ./solver
 const max_setup_trades = 8
 
 // The puzzle that a county has, unless a challenge changes its goal.
-pub fn usual_puzzle(county: County) -> Puzzle {
-  claim result == generate(county.level, Int(county.seed))
-
-  generate(county.level, Int(county.seed))
-}
+pub fn usual_puzzle(county: County) -> Puzzle { generate(county.level, Int(county.seed)) }
 
 // The same level and seed always give the same puzzle. Nothing limits the number of tries, so after
 // changing a level, test that suitable counties are still common. Use only those methods of Rng
