@@ -10,6 +10,7 @@ import extra/tui { Event }
 import ./app { App }
 import ./save_file { Saving }
 import ./search { Job, Search }
+import ./solver
 import ./view
 
 // All that a pass of the view may change.
@@ -111,6 +112,9 @@ fn run_searches() {
 }
 
 fn run_pass(edit state: ViewState, edit provider: ui.ViewProvider, save: fn(App) -> Saving) {
+  // This holds for the keys that have waited, too, or q would have to wait for their searches.
+  claim solver.solve never called
+
   with ui.View = edit provider {
     ui.intercept_keys(event => state.search is not none and hold_back(event))
 
@@ -125,9 +129,9 @@ fn run_pass(edit state: ViewState, edit provider: ui.ViewProvider, save: fn(App)
   }
 }
 
-// Keeps the key for after the search. Returns false if it also has to go through now, as q does,
-// and those such as Ctrl-C that aren't the game's. They're still kept, since any key withdraws a
-// question that an earlier r asks.
+// Keeps the key for after the search, and returns whether to hide it from the view until then. Only
+// q and control keys, such as Ctrl-C, go through at once. They're kept as well, because any key
+// that follows a waiting r has to withdraw its question.
 fn hold_back(event: Event) -> Bool {
   Searches.keep_key(TypedKey { event, size: ScreenIo.size() })
   event is not :key(:char('q'), :plain) | :key(_, :ctrl)
